@@ -1,0 +1,23 @@
+# Notes
+
+## Open questions about the spec
+- **How does one record refer to another?** Names and positions can change, and an outlet can be
+  entered before its circuit exists, so each record has an id that the user chooses. Names,
+  positions and references are judged at commit. An id isn't: adding one that's in use, or changing
+  or deleting one that isn't, refuses the transaction whatever its later steps do.
+- **When are two panel names the same?** Here, when they differ only in case, in spaces at either
+  end, or in how an accent was typed. "Garage" and "garage" clash.
+- **When does a delete take what's beneath it?** At that step, and not at commit. Move a circuit
+  out of a panel before you delete the panel. Adding the panel again doesn't bring anything back.
+- **What is a position?** A whole number from 1 up, and a circuit has just one. The spec doesn't
+  mention two-pole or tandem breakers, or a panel's size.
+
+## Rules that must always hold
+1. No two panels have the same name, and no two circuits have the same position in one panel.
+2. Every circuit's panel exists, and so does every outlet's circuit, even after a crash.
+3. Deleting a record deletes everything beneath it, and nothing else.
+4. Only how a transaction ends is judged, so I can swap two breakers, or enter an outlet first.
+5. A refused transaction changes nothing, and tells me which records are at fault.
+6. Once I'm told that a transaction is committed, it's there, whenever the program is killed. One
+   that was interrupted is there whole or not at all.
+7. Damaged files are reported, and never shown as a schedule or written over.
