@@ -1,0 +1,156 @@
+// The three tables and their indexes. They may hold clashes and dangling references, as they do
+// partway through a transaction.
+import unicode
+import ./index { Id, Index }
+
+pub type Position = Int where it >= 1
+
+// A place for a breaker: one position in one panel.
+pub data Slot { panel: Id, position: Position }
+
+pub data Panel { name: Text }
+pub data Circuit { slot: Slot, label: Text }
+pub data Outlet { circuit: Id, label: Text }
+
+// Two panels have the same name if they have the same key.
+pub fn Panel.name_key(self) -> Text { unicode.name_key(@name) }
+
+pub type Tables {
+  pub readonly panels: Map<Id, Panel> = Map(),
+  pub readonly circuits: Map<Id, Circuit> = Map(),
+  pub readonly outlets: Map<Id, Outlet> = Map(),
+  pub readonly panels_by_name: Index<Text> = Index(),
+  pub readonly circuits_by_slot: Index<Slot> = Index(),
+  pub readonly circuits_by_panel: Index<Id> = Index(),
+  pub readonly outlets_by_circuit: Index<Id> = Index(),
+}
+  // Each index lists exactly the records that have each key.
+  claim every key: Text, id: Id {
+    @panels_by_name.has(key, id) == (@panels.has(id) and @panels[id].name_key() == key)
+  }
+  claim every slot: Slot, id: Id {
+    @circuits_by_slot.has(slot, id) == (@circuits.has(id) and @circuits[id].slot == slot)
+  }
+  claim every panel: Id, id: Id {
+    @circuits_by_panel.has(panel, id) == is_in(@circuits, id, panel)
+  }
+  claim every circuit: Id, id: Id {
+    @outlets_by_circuit.has(circuit, id) == is_on(@outlets, id, circuit)
+  }
+
+pub spec fn is_in(circuits: Map<Id, Circuit>, id: Id, panel: Id) -> Bool {
+  circuits.has(id) and circuits[id].slot.panel == panel
+}
+
+pub spec fn is_on(outlets: Map<Id, Outlet>, id: Id, circuit: Id) -> Bool {
+  outlets.has(id) and outlets[id].circuit == circuit
+}
+
+pub fn Tables.new() -> Tables {
+  claim result.panels.is_empty() and result.circuits.is_empty() and result.outlets.is_empty()
+
+  Tables {}
+}
+
+// Adds a panel, or replaces the one that has this id.
+pub fn Tables.put_panel(edit self, id: Id, take panel: Panel) {
+  claim every p: Id {
+    @panels.get(p) == if p == id { old panel } else { (old @panels).get(p) }
+  }
+
+  claim identical(@circuits, old @circuits) and identical(@outlets, old @outlets)
+
+  if @panels.get(id) is some(was) { @panels_by_name.remove(was.name_key(), id) }
+  @panels_by_name.add(panel.name_key(), id)
+  @panels[id] = panel
+}
+
+pub fn Tables.put_circuit(edit self, id: Id, take circuit: Circuit) {
+  claim every c: Id {
+    @circuits.get(c) == if c == id { old circuit } else { (old @circuits).get(c) }
+  }
+
+  claim identical(@panels, old @panels) and identical(@outlets, old @outlets)
+
+  if @circuits.get(id) is some(was) {
+    @circuits_by_slot.remove(was.slot, id)
+    @circuits_by_panel.remove(was.slot.panel, id)
+  }
+
+  @circuits_by_slot.add(circuit.slot, id)
+  @circuits_by_panel.add(circuit.slot.panel, id)
+  @circuits[id] = circuit
+}
+
+pub fn Tables.put_outlet(edit self, id: Id, take outlet: Outlet) {
+  claim every o: Id {
+    @outlets.get(o) == if o == id { old outlet } else { (old @outlets).get(o) }
+  }
+
+  claim identical(@panels, old @panels) and identical(@circuits, old @circuits)
+
+  if @outlets.get(id) is some(was) { @outlets_by_circuit.remove(was.circuit, id) }
+  @outlets_by_circuit.add(outlet.circuit, id)
+  @outlets[id] = outlet
+}
+
+pub fn Tables.delete_outlet(edit self, id: Id) {
+  claim every o: Id {
+    @outlets.get(o) == if o == id { none } else { (old @outlets).get(o) }
+  }
+
+  claim identical(@panels, old @panels) and identical(@circuits, old @circuits)
+
+  if @outlets.swap_remove(id) is some(was) { @outlets_by_circuit.remove(was.circuit, id) }
+}
+
+// Deletes a circuit and its outlets, and nothing else.
+pub fn Tables.delete_circuit(edit self, id: Id) {
+  claim every c: Id {
+    @circuits.get(c) == if c == id { none } else { (old @circuits).get(c) }
+  }
+
+  claim every o: Id {
+    @outlets.get(o) == if is_on(old @outlets, o, id) { none } else { (old @outlets).get(o) }
+  }
+
+  claim identical(@panels, old @panels)
+
+  outlets = @outlets_by_circuit.ids(id)
+  for outlet in outlets { @delete_outlet(outlet) }
+  if @circuits.swap_remove(id) is some(was) {
+    @circuits_by_slot.remove(was.slot, id)
+    @circuits_by_panel.remove(was.slot.panel, id)
+  }
+}
+
+// Deletes a panel, its circuits and their outlets, and nothing else.
+pub fn Tables.delete_panel(edit self, id: Id) {
+  claim every p: Id {
+    @panels.get(p) == if p == id { none } else { (old @panels).get(p) }
+  }
+
+  claim every c: Id {
+    @circuits.get(c) == if is_in(old @circuits, c, id) { none } else { (old @circuits).get(c) }
+  }
+
+  claim every o: Id {
+    was = (old @outlets).get(o)
+    is_beneath = was is some(outlet) and is_in(old @circuits, outlet.circuit, id)
+    @outlets.get(o) == if is_beneath { none } else { was }
+  }
+
+  circuits = @circuits_by_panel.ids(id)
+  for circuit in circuits {
+    invariant every o: Id {
+      was = (old @outlets).get(o)
+      is_gone =
+        was is some(outlet) and circuits.has(outlet.circuit) and not _rest.has(outlet.circuit)
+      @outlets.get(o) == if is_gone { none } else { was }
+    }
+
+    @delete_circuit(circuit)
+  }
+
+  if @panels.swap_remove(id) is some(was) { @panels_by_name.remove(was.name_key(), id) }
+}
