@@ -41,11 +41,39 @@ pub fn Index.ids(self, key: K) -> Set<Id> {
   if @groups.get(key) is some(group) { copy group } else { Set() }
 }
 
-// Returns whether any id but this one has the key.
-pub fn Index.has_other(self, key: K, id: Id) -> Bool {
-  claim result == any other: Id { other != id and @has(key, other) }
+// Returns the ids that share one of these keys with another id.
+pub fn Index.ids_sharing(self, keys: Set<K>) -> Set<Id> {
+  claim every id: Id {
+    result.has(id) == any key in keys { @is_shared(key, id) }
+  }
 
-  @groups.get(key) is some(group) and group.any(other => other != id)
+  var found = Set<Id>()
+  for key in keys {
+    invariant every id: Id {
+      found.has(id) == any done in keys { not _rest.has(done) and @is_shared(done, id) }
+    }
+
+    group = @groups.get(key) else continue
+    if has_several(group) { found.add_all(group) }
+  }
+
+  found
+}
+
+pub spec fn Index.is_shared(self, key: K, id: Id) -> Bool {
+  @has(key, id) and any other: Id { other != id and @has(key, other) }
+}
+
+fn has_several(ids: Set<Id>) -> Bool {
+  claim every id in ids {
+    result == any other: Id { other != id and ids.has(other) }
+  }
+
+  prove if ids.size > 1 {
+    ids.key_at(0) != ids.key_at(1) and ids.has(ids.key_at(0)) and ids.has(ids.key_at(1))
+  }
+
+  ids.size > 1
 }
 
 test "an index finds the ids of a key" {
@@ -53,10 +81,11 @@ test "an index finds the ids of a key" {
   index.add(1, "a")
   index.add(1, "b")
   index.add(2, "c")
-  expect index.ids(1) == Set.of(["a", "b"]) and index.has_other(1, "a")
+  expect index.ids(1) == Set.of(["a", "b"])
+  expect index.ids_sharing(Set.of([1, 2, 3])) == Set.of(["a", "b"])
 
   index.remove(1, "b")
   index.remove(2, "c")
-  expect index.ids(1) == Set.of(["a"]) and not index.has_other(1, "a")
+  expect index.ids(1) == Set.of(["a"]) and index.ids_sharing(Set.of([1])).is_empty()
   expect index.ids(2).is_empty() and index.groups.size == 1
 }

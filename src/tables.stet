@@ -8,12 +8,14 @@ pub type Position = Int where it >= 1
 // A place for a breaker: one position in one panel.
 pub data Slot { panel: Id, position: Position }
 
-pub data Panel { name: Text }
 pub data Circuit { slot: Slot, label: Text }
 pub data Outlet { circuit: Id, label: Text }
 
 // Two panels have the same name if they have the same key.
-pub fn Panel.name_key(self) -> Text { unicode.name_key(@name) }
+pub type Panel { pub readonly name: Text, pub readonly name_key: Text }
+  claim @name_key == unicode.name_key(@name)
+
+pub fn Panel.new(name: Str) -> Panel { Panel { name, name_key: unicode.name_key(name) } }
 
 pub type Tables {
   pub readonly panels: Map<Id, Panel> = Map(),
@@ -26,7 +28,7 @@ pub type Tables {
 }
   // Each index lists exactly the records that have each key.
   claim every key: Text, id: Id {
-    @panels_by_name.has(key, id) == (@panels.has(id) and @panels[id].name_key() == key)
+    @panels_by_name.has(key, id) == (@panels.has(id) and @panels[id].name_key == key)
   }
   claim every slot: Slot, id: Id {
     @circuits_by_slot.has(slot, id) == (@circuits.has(id) and @circuits[id].slot == slot)
@@ -60,8 +62,8 @@ pub fn Tables.put_panel(edit self, id: Id, take panel: Panel) {
 
   claim identical(@circuits, old @circuits) and identical(@outlets, old @outlets)
 
-  if @panels.get(id) is some(was) { @panels_by_name.remove(was.name_key(), id) }
-  @panels_by_name.add(panel.name_key(), id)
+  if @panels.get(id) is some(was) { @panels_by_name.remove(was.name_key, id) }
+  @panels_by_name.add(panel.name_key, id)
   @panels[id] = panel
 }
 
@@ -152,5 +154,5 @@ pub fn Tables.delete_panel(edit self, id: Id) {
     @delete_circuit(circuit)
   }
 
-  if @panels.swap_remove(id) is some(was) { @panels_by_name.remove(was.name_key(), id) }
+  if @panels.swap_remove(id) is some(was) { @panels_by_name.remove(was.name_key, id) }
 }

@@ -5,8 +5,8 @@ fn circuit_at(panel: Id, position: Position) -> Circuit {
 // Panel a has circuits a1 and a2, and panel b has b1. Each circuit has one outlet.
 fn two_panels() -> Tables {
   var tables = Tables()
-  tables.put_panel("a", Panel { name: "House" })
-  tables.put_panel("b", Panel { name: "Barn" })
+  tables.put_panel("a", Panel("House"))
+  tables.put_panel("b", Panel("Barn"))
   tables.put_circuit("a1", circuit_at("a", 1))
   tables.put_circuit("a2", circuit_at("a", 2))
   tables.put_circuit("b1", circuit_at("b", 1))

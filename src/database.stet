@@ -1,0 +1,179 @@
+// Transactions in memory. A Database never breaks a constraint, and the only way to change one is
+// through a Draft, which may break any of them until it commits.
+import ./constraints { is_sound, lacks_circuit, lacks_panel, share_name, share_slot }
+import ./index { Id }
+import ./steps { Step, Target }
+import ./tables { Circuit, Outlet, Panel, Slot, Tables }
+
+pub type Database { pub readonly tables: Tables }
+  claim is_sound(@tables)
+
+pub fn Database.new() -> Database { Database { tables: Tables() } }
+
+// The tables as a transaction left them, and the ids of the records that are at fault there.
+pub data Faults {
+  tables: Tables,
+  clashing_panels: Set<Id>,
+  clashing_circuits: Set<Id>,
+  dangling_circuits: Set<Id>,
+  dangling_outlets: Set<Id>,
+}
+
+// Every record that's at fault is named, and no other.
+pub spec fn Faults.is_exact(self) -> Bool {
+  (every a: Id {
+    @clashing_panels.has(a) == any b: Id { share_name(@tables, a, b) }
+  })
+    and (every a: Id {
+      @clashing_circuits.has(a) == any b: Id { share_slot(@tables, a, b) }
+    })
+    and (every id: Id { @dangling_circuits.has(id) == lacks_panel(@tables, id) })
+    and (every id: Id { @dangling_outlets.has(id) == lacks_circuit(@tables, id) })
+}
+
+pub type Refusal =
+  | id_taken(step_index: Size, Target)
+  | id_unknown(step_index: Size, Target)
+  | faults(Faults)
+
+// Runs a transaction. It works in place, so that its cost depends on the records that it touches
+// and not on the size of the database. A refusal discards the half-changed database.
+pub fn Database.transact(take self, steps: [Step]) -> Database fails Refusal {
+  claim if fails :faults(named) { named.is_exact() and not is_sound(named.tables) }
+
+  var draft = Draft { tables: take @tables }
+  for index, step in steps { draft.apply(index, step) }
+  draft.commit()
+}
+
+// A transaction that's under way, with the keys and the records that it has written.
+type Draft {
+  tables: Tables,
+  written_names: Set<Text> = Set(),
+  written_slots: Set<Slot> = Set(),
+  written_circuits: Set<Id> = Set(),
+  written_outlets: Set<Id> = Set(),
+}
+  // Any fault involves something that was written, so a commit needn't look at the rest.
+  claim every a: Id, b: Id {
+    if share_name(@tables, a, b) { @written_names.has(@tables.panels[a].name_key) }
+  }
+  claim every a: Id, b: Id {
+    if share_slot(@tables, a, b) { @written_slots.has(@tables.circuits[a].slot) }
+  }
+  claim every id: Id {
+    if lacks_panel(@tables, id) { @written_circuits.has(id) }
+  }
+  claim every id: Id {
+    if lacks_circuit(@tables, id) { @written_outlets.has(id) }
+  }
+
+fn has_record(tables: Tables, target: Target) -> Bool {
+  match target.kind {
+    :panel => tables.panels.has(target.id)
+    :circuit => tables.circuits.has(target.id)
+    :outlet => tables.outlets.has(target.id)
+  }
+}
+
+fn Draft.apply(edit self, index: Size, step: Step) fails Refusal {
+  // A step is refused only over its own id, and never for a clash or a dangling reference.
+  claim fails == (step.is_add() == has_record(old @tables, step.target()))
+
+  target = step.target()
+  exists = has_record(@tables, target)
+  if step.is_add() and exists { fail Refusal.id_taken(index, target) }
+  if not step.is_add() and not exists { fail Refusal.id_unknown(index, target) }
+
+  match step {
+    :add_panel(id, name) | :rename_panel(id, name) => @put_panel(id, Panel(name))
+    :add_circuit(id, circuit) => @put_circuit(id, circuit)
+    :add_outlet(id, outlet) => @put_outlet(id, outlet)
+    :move_circuit(id, slot) => @put_circuit(id, Circuit { ..@tables.circuits[id], slot })
+    :move_outlet(id, circuit) => @put_outlet(id, Outlet { ..@tables.outlets[id], circuit })
+    :label_circuit(id, label) => @put_circuit(id, Circuit { ..@tables.circuits[id], label })
+    :label_outlet(id, label) => @put_outlet(id, Outlet { ..@tables.outlets[id], label })
+    :delete(:panel, id) => @tables.delete_panel(id)
+    :delete(:circuit, id) => @tables.delete_circuit(id)
+    :delete(:outlet, id) => @tables.delete_outlet(id)
+  }
+}
+
+fn Draft.put_panel(edit self, id: Id, take panel: Panel) {
+  @written_names.add(panel.name_key)
+  @tables.put_panel(id, panel)
+}
+
+fn Draft.put_circuit(edit self, id: Id, take circuit: Circuit) {
+  @written_slots.add(circuit.slot)
+  @written_circuits.add(id)
+  @tables.put_circuit(id, circuit)
+}
+
+fn Draft.put_outlet(edit self, id: Id, take outlet: Outlet) {
+  @written_outlets.add(id)
+  @tables.put_outlet(id, outlet)
+}
+
+fn Draft.commit(take self) -> Database fails Refusal {
+  claim succeeds == is_sound(old @tables)
+  claim if succeeds { identical(result.tables, old @tables) }
+  claim if fails :faults(named) { named.is_exact() and identical(named.tables, old @tables) }
+
+  faults = Faults {
+    clashing_panels: @clashing_panels(),
+    clashing_circuits: @clashing_circuits(),
+    dangling_circuits: @dangling_circuits(),
+    dangling_outlets: @dangling_outlets(),
+    tables: take @tables,
+  }
+
+  prove faults.is_exact()
+  if not faults.is_empty() { fail Refusal.faults(faults) }
+  Database { tables: take faults.tables }
+}
+
+fn Faults.is_empty(self) -> Bool {
+  claim if @is_exact() { result == is_sound(@tables) }
+
+  prove if @clashing_panels.size > 0 { @clashing_panels.has(@clashing_panels.key_at(0)) }
+  prove if @clashing_circuits.size > 0 { @clashing_circuits.has(@clashing_circuits.key_at(0)) }
+  prove if @dangling_circuits.size > 0 { @dangling_circuits.has(@dangling_circuits.key_at(0)) }
+  prove if @dangling_outlets.size > 0 { @dangling_outlets.has(@dangling_outlets.key_at(0)) }
+  @clashing_panels.is_empty()
+    and @clashing_circuits.is_empty()
+    and @dangling_circuits.is_empty()
+    and @dangling_outlets.is_empty()
+}
+
+fn Draft.clashing_panels(self) -> Set<Id> {
+  claim every a: Id {
+    result.has(a) == any b: Id { share_name(@tables, a, b) }
+  }
+
+  @tables.panels_by_name.ids_sharing(@written_names)
+}
+
+fn Draft.clashing_circuits(self) -> Set<Id> {
+  claim every a: Id {
+    result.has(a) == any b: Id { share_slot(@tables, a, b) }
+  }
+
+  @tables.circuits_by_slot.ids_sharing(@written_slots)
+}
+
+fn Draft.dangling_circuits(self) -> Set<Id> {
+  claim every id: Id { result.has(id) == lacks_panel(@tables, id) }
+
+  @written_circuits.filter(id => {
+    @tables.circuits.get(id) is some(circuit) and not @tables.panels.has(circuit.slot.panel)
+  })
+}
+
+fn Draft.dangling_outlets(self) -> Set<Id> {
+  claim every id: Id { result.has(id) == lacks_circuit(@tables, id) }
+
+  @written_outlets.filter(id => {
+    @tables.outlets.get(id) is some(outlet) and not @tables.circuits.has(outlet.circuit)
+  })
+}
