@@ -1,0 +1,108 @@
+// The language of transactions, which has one statement on each line.
+import shlex
+import unicode
+import ./index { Id }
+import ./steps { Kind, Step }
+import ./tables { Circuit, Outlet, Position, Slot }
+
+pub type Statement = step(Step) | commit | rollback
+
+pub type SyntaxError =
+  | not_utf8
+  | open_quote
+  | control_character
+  | blank_id
+  | blank_name
+  | bad_position(Text)
+  | bad_form(verb: Text)
+
+const forms: List<Text> = [
+  "add panel ID NAME",
+  "add circuit ID PANEL POSITION [LABEL]",
+  "add outlet ID CIRCUIT [LABEL]",
+  "rename panel ID NAME",
+  "move circuit ID PANEL POSITION",
+  "move outlet ID CIRCUIT",
+  "label circuit|outlet ID LABEL",
+  "delete panel|circuit|outlet ID",
+  "commit",
+  "rollback",
+]
+
+pub fn SyntaxError.message(self) -> Text {
+  match self {
+    :not_utf8 => "the line isn't UTF-8"
+    :open_quote => "a quote or an escape isn't finished"
+    :control_character => "a word has a control character in it"
+    :blank_id => "an id can't be blank"
+    :blank_name => "a panel's name can't be blank"
+    :bad_position(word) => "a position is a whole number from 1 up, not {shlex.quote(word)}"
+    :bad_form(verb) => {
+      similar = forms.filter(form => form.cut(' ').0 == verb)
+      "expected {(if similar.is_empty() { forms } else { similar }).join(", or ")}"
+    }
+  }
+}
+
+// Returns none for a blank line or a comment. Only a whole line can be a comment, so that the end
+// of a name such as Panel #2 is never dropped.
+pub fn parse(line: [u8]) -> Statement? fails SyntaxError {
+  text = line.utf8() else fail SyntaxError.not_utf8
+  if text.is_blank() or text.trim_start().starts_with("#") { return none }
+
+  words = shlex.split(text) else fail SyntaxError.open_quote
+  if words.any(word => word.chars.any(c => c.is_unsafe_to_print())) {
+    fail SyntaxError.control_character
+  }
+
+  match words {
+    ["commit"] => :commit
+    ["rollback"] => :rollback
+    else => :step(parse_step(words))
+  }
+}
+
+fn parse_step(words: [Text]) -> Step fails SyntaxError {
+  match words {
+    ["add", "panel", id, name] => :add_panel(parse_id(id), parse_name(name))
+    ["add", "circuit", id, panel, position] => add_circuit(id, panel, position, "")
+    ["add", "circuit", id, panel, position, label] => add_circuit(id, panel, position, label)
+    ["add", "outlet", id, circuit] => add_outlet(id, circuit, "")
+    ["add", "outlet", id, circuit, label] => add_outlet(id, circuit, label)
+    ["rename", "panel", id, name] => :rename_panel(parse_id(id), parse_name(name))
+    ["move", "circuit", id, panel, position] =>
+      :move_circuit(parse_id(id), parse_slot(panel, position))
+    ["move", "outlet", id, circuit] => :move_outlet(parse_id(id), parse_id(circuit))
+    ["label", "circuit", id, label] => :label_circuit(parse_id(id), label)
+    ["label", "outlet", id, label] => :label_outlet(parse_id(id), label)
+    ["delete", word, id] if Kind.from_name(word) is some(kind) => :delete(kind, parse_id(id))
+    [verb, ..] => fail SyntaxError.bad_form(verb)
+    [] => fail SyntaxError.bad_form("")
+  }
+}
+
+fn add_circuit(id: Str, panel: Str, position: Str, label: Str) -> Step fails SyntaxError {
+  :add_circuit(parse_id(id), Circuit { slot: parse_slot(panel, position), label })
+}
+
+fn add_outlet(id: Str, circuit: Str, label: Str) -> Step fails SyntaxError {
+  :add_outlet(parse_id(id), Outlet { circuit: parse_id(circuit), label })
+}
+
+fn parse_id(word: Str) -> Id fails SyntaxError {
+  if unicode.trim(word).is_empty() { fail SyntaxError.blank_id }
+  word
+}
+
+fn parse_name(word: Str) -> Text fails SyntaxError {
+  if unicode.trim(word).is_empty() { fail SyntaxError.blank_name }
+  word
+}
+
+fn parse_slot(panel: Str, position: Str) -> Slot fails SyntaxError {
+  number = position.parse_digits(10) else fail SyntaxError.bad_position(position)
+  Slot {
+    panel: parse_id(panel),
+    position: Position.of(number) else fail SyntaxError.bad_position(position),
+  }
+}
