@@ -1,0 +1,146 @@
+// Compares transactions with a slow model that's written from the spec. It has one list of rows and
+// no indexes, and it checks every pair of rows at each commit.
+import ./database { Database, Refusal }
+import ./script
+import ./steps { Kind, Step }
+
+// With so few ids and keys, steps often meet. Each kind of record uses the same ids.
+type Name = a | b | c
+type Key = Int where 1 <= it <= 3
+
+// A key is a panel's name or a circuit's position.
+data Row { kind: Kind, id: Name, parent: Name, key: Key, is_labeled: Bool }
+
+type Action = add(Row) | move(Row) | label(Row) | delete(Row) | commit
+
+fn Row.is_same_record(self, other: Row) -> Bool { @kind == other.kind and @id == other.id }
+
+fn Row.is_child_of(self, other: Row) -> Bool {
+  @parent == other.id and (@kind, other.kind) is (:circuit, :panel) | (:outlet, :circuit)
+}
+
+fn Row.clashes_with(self, other: Row) -> Bool {
+  has_same_key = match @kind {
+    :panel => @key == other.key
+    :circuit => @key == other.key and @parent == other.parent
+    :outlet => false
+  }
+
+  @kind == other.kind and @id != other.id and has_same_key
+}
+
+// The words that give a row's name or its place.
+fn Row.place(self) -> Text {
+  match @kind {
+    :panel => "name{@key}"
+    :circuit => "{@parent.name} {@key}"
+    :outlet => "{@parent.name}"
+  }
+}
+
+fn Row.title(self) -> Text { "{@kind.name} {@id.name}" }
+
+fn Row.label(self) -> Str {
+  if @is_labeled and @kind != :panel { "text" } else { "" }
+}
+
+fn Row.line(self) -> Text { "{@title()} {@place()} {@label()}" }
+
+fn remove_with_children(edit rows: List<Row>, parent: Row) {
+  rows.retain(row => not row.is_same_record(parent))
+  for child in rows.filter(row => row.is_child_of(parent)) {
+    remove_with_children(edit rows, child)
+  }
+}
+
+// Takes the action in the model, and returns it as a statement. Returns none if the action doesn't
+// suit the ids that exist, which database.tests covers.
+fn act(edit rows: List<Row>, action: Action) -> Text? {
+  match action {
+    :add(row) => {
+      if rows.any(each => each.is_same_record(row)) { return none }
+      rows.push(row)
+      "add {row.line()}"
+    }
+    :move(row) => {
+      at = try rows.find_where(each => each.is_same_record(row))
+      rows[at] = Row { ..row, is_labeled: rows[at].is_labeled }
+      "{if row.kind == :panel { "rename" } else { "move" }} {row.title()} {row.place()}"
+    }
+    :label(row) => {
+      if row.kind == :panel { return none }
+      at = try rows.find_where(each => each.is_same_record(row))
+      rows[at].is_labeled = row.is_labeled
+      "label {row.title()} '{row.label()}'"
+    }
+    :delete(row) => {
+      if not rows.any(each => each.is_same_record(row)) { return none }
+      remove_with_children(edit rows, row)
+      "delete {row.title()}"
+    }
+    :commit => none
+  }
+}
+
+fn model_faults(rows: [Row]) -> List<Text> {
+  var faults = List<Text>()
+  for row in rows {
+    if rows.any(other => row.clashes_with(other)) { faults.push("clashing {row.title()}") }
+    if row.kind != :panel and not rows.any(other => row.is_child_of(other)) {
+      faults.push("dangling {row.title()}")
+    }
+  }
+
+  faults.sorted()
+}
+
+fn real_faults(refusal: Refusal) -> List<Text> {
+  :faults(faults) = refusal else panic("a step was refused over its id")
+  lines = faults.clashing_panels.map(id => "clashing panel {id}")
+    + faults.clashing_circuits.map(id => "clashing circuit {id}")
+    + faults.dangling_circuits.map(id => "dangling circuit {id}")
+    + faults.dangling_outlets.map(id => "dangling outlet {id}")
+  lines.sorted()
+}
+
+fn real_lines(real: Database) -> List<Text> {
+  lines = real.tables.panels.map((id, panel) => "panel {id} {panel.name} ")
+    + real.tables.circuits.map((id, c) => "circuit {id} {c.slot.panel} {c.slot.position} {c.label}")
+    + real.tables.outlets.map((id, outlet) => "outlet {id} {outlet.circuit} {outlet.label}")
+  lines.sorted()
+}
+
+// Two panels, with a circuit and an outlet in each, so that there's something to change.
+fn first_actions() -> List<Action> {
+  var actions = List<Action>()
+  for kind in Kind.all {
+    actions.push(:add(Row { kind, id: :a, parent: :a, key: 1, is_labeled: true }))
+    actions.push(:add(Row { kind, id: :b, parent: :b, key: 2, is_labeled: false }))
+  }
+
+  actions + [:commit]
+}
+
+test "transactions agree with a plain list of rows" (actions: List<Action>) {
+  var real = Database(), steps = List<Step>(), committed = List<Row>(), rows = List<Row>()
+  for action in first_actions() + actions + [:commit] {
+    if act(edit rows, action) is some(line) {
+      some(:step(step)) = script.parse(line) else panic("{line} isn't a step")
+      steps.push(step)
+    }
+
+    if action != :commit { continue }
+
+    var faults = List<Text>()
+    real = real.transact(steps) catch refusal {
+      faults = real_faults(refusal)
+      copy real
+    }
+
+    expect faults == model_faults(rows)
+
+    if faults.is_empty() { committed = rows } else { rows = committed }
+    expect real_lines(real) == committed.map(row => row.line()).sorted()
+    steps.clear()
+  }
+}
