@@ -1,4 +1,5 @@
 // The changes that a transaction is made of.
+import bytes { Bytes }
 import ./index { Id }
 import ./tables { Circuit, Outlet, Slot }
 
@@ -14,6 +15,9 @@ pub type Step =
   | label_circuit(id: Id, label: Text)
   | label_outlet(id: Id, label: Text)
   | delete(Kind, id: Id)
+
+// The log holds steps, so a change to what one means also changes what old stores hold.
+pub Step is Bytes { is_saved = true }
 
 // The record that a step is about.
 pub data Target { kind: Kind, id: Id }

@@ -1,0 +1,68 @@
+// The bytes in a store's files. The log is a run of steps, and the head says how much of it is
+// committed. Whatever follows that part is left from a commit that never finished.
+import bytes { Bytes }
+import crc
+import ./steps { Step }
+
+pub data Head {
+  commits: Size = 0,
+  generation: Size = 0,  // Which log file is in use.
+  log_size: Size = 0,
+  log_checksum: u64 = 0,
+}
+
+Head is Bytes { is_saved = true }
+
+const checksum_size = 8
+
+pub fn Head.encode(self) -> List<u8> {
+  var out = bytes.encode(self)
+  out.put_le64(crc.crc64(0, out))
+  out
+}
+
+// Returns none if the bytes are damaged.
+pub fn decode_head(saved: [u8]) -> Head? {
+  if saved.size < checksum_size { return none }
+  body = saved[..saved.size - checksum_size]
+  if saved.le64(body.size) != crc.crc64(0, body) { return none }
+  bytes.try_decode<Head>(body)
+}
+
+// Returns the head of this log once it has these bytes too.
+pub fn Head.extended(self, added: [u8]) -> Head {
+  Head { ..self, log_size: @log_size + added.size, log_checksum: crc.crc64(@log_checksum, added) }
+}
+
+pub fn encode_steps(steps: [Step]) -> List<u8> {
+  var out = List<u8>()
+  for step in steps { bytes.encode_to(step, edit out) }
+  out
+}
+
+// Returns none if the bytes aren't a whole number of steps.
+pub fn decode_steps(saved: [u8]) -> List<Step>? {
+  var steps = List<Step>(), at = 0
+  while at < saved.size { steps.push(try bytes.try_decode_at<Step>(saved, edit at)) }
+  steps
+}
+
+test "a head reads back" (head: Head) { expect decode_head(head.encode()) == head }
+
+test "a head that's cut short or has a changed bit is refused" (head: Head) {
+  saved = head.encode()
+  for at in 0..saved.size {
+    expect decode_head(saved[..at]) is none
+    for bit in 0..8 {
+      var damaged = copy saved
+      damaged[at] ^= u8(1) << bit
+      expect decode_head(damaged) is none
+    }
+  }
+}
+
+test "steps that were added in two pieces read back as one run" (a: List<Step>, b: List<Step>) {
+  expect decode_steps(encode_steps(a) + encode_steps(b)) == a + b
+  expect Head {}.extended(encode_steps(a)).extended(encode_steps(b))
+    == Head {}.extended(encode_steps(a + b))
+}

@@ -1,0 +1,64 @@
+import ./script
+import ./steps { Step }
+
+fn steps_of(text: Str) -> List<Step> {
+  text.lines().filter_map(line => if script.parse(line) is some(:step(step)) { step } else { none })
+}
+
+const house_script = """
+  add panel main "Main house"
+  add panel outside barn
+  add circuit oven main 10
+  add circuit kitchen main 9 "Kitchen counters"
+  add outlet k2 kitchen
+  add outlet k1 kitchen "Left of the sink"
+  """
+
+fn house() -> Database { Database().transact(steps_of(house_script)) }
+
+fn reasons_for(text: Str) -> List<Text> {
+  _ = house().transact(steps_of(text)) catch Refusal(refusal) { return reasons(refusal, [11, 12]) }
+  []
+}
+
+test "panels are in order of name, circuits of position, and outlets of id" {
+  expect schedules(house()) == """
+    barn (panel outside)
+    No circuits
+
+    Main house (panel main)
+    Position  Circuit  Outlet  Label
+           9  kitchen          Kitchen counters
+                       k1      Left of the sink
+                       k2
+          10  oven
+
+    """
+}
+
+test "a panel is found by its name before its id" {
+  expect find_panel(house(), each("main HOUSE", "main")) == "main"
+  expect find_panel(house(), "shed") is none
+  expect find_panel(house().transact(steps_of("rename panel outside main")), "main") == "outside"
+}
+
+test "a refusal names each record at fault" {
+  text = """
+    add panel 'new one' Barn
+    move circuit oven main 9
+    add circuit hob main 9
+    add circuit pump well 1
+    move outlet k1 attic
+    """
+  expect reasons_for(text) == [
+    "panels 'new one', outside share the name Barn",
+    "circuits hob, kitchen, oven share position 9 in panel main",
+    "circuit pump refers to panel well, which doesn't exist",
+    "outlet k1 refers to circuit attic, which doesn't exist",
+  ]
+}
+
+test "a step that's refused over its id is given by its line" {
+  expect reasons_for("add outlet k1 oven") == ["outlet k1 already exists (line 11)"]
+  expect reasons_for("delete panel main\ndelete outlet k1") == ["outlet k1 doesn't exist (line 12)"]
+}

@@ -1,0 +1,122 @@
+// A database in a folder of its own.
+//
+// A commit adds its steps to the log, syncs them, and then replaces the head by a rename. That
+// rename is the commit. Committed bytes are never written over, so a crash leaves nothing to
+// repair, and anything that doesn't match the head is damage.
+import file_trees
+import io
+import ./database { Database }
+import ./layout { Head }
+import ./steps { Step }
+
+pub type StoreError =
+  | no_store
+  | not_empty
+  | damaged(reason: Text)
+  | in_doubt(io.Error)  // The new head may or may not have been saved.
+
+// The store as it was at one commit. It holds no lock, so other runs may have moved on.
+pub type Store { folder: Path, pub readonly head: Head, pub readonly database: Database }
+
+// Makes an empty store. Its folder has to be empty, since a store replaces and removes files there.
+pub fn create(folder: Path) fails StoreError | io.Error {
+  io.make_folders(folder)
+  _lock = io.lock("{folder}/")
+  if not io.list_names(folder).all(name => file_trees.is_unfinished(name)) {
+    fail StoreError.not_empty
+  }
+
+  save_head(folder, Head {})
+}
+
+// Reads and checks all that's committed. It writes nothing.
+pub fn open(folder: Path) -> Store fails StoreError | io.Error {
+  claim never uses files except [files.read, lock]
+
+  _lock = lock(folder, is_shared: true)
+  load(folder, read_head(folder))
+}
+
+// Runs a transaction on the latest commit, and returns once it's durable.
+pub fn Store.commit(take self, steps: [Step]) -> Store {
+  // Nothing is written for a transaction that's refused.
+  claim before append(_, _, _) { Database.transact(_, steps) returned _ }
+  claim never uses files except [files.read, lock, append, save_head]
+
+  // The head never refers to steps that aren't durable, and success means that it was saved.
+  claim before save_head(_, _) { append returned _ }
+  claim if succeeds { save_head returned _ }
+
+  _lock = lock(@folder, is_shared: false)
+  latest = read_head(@folder)
+  Store { folder, head, database } = if latest == @head { take self } else { load(@folder, latest) }
+
+  next = database.transact(steps)
+  new_head = Head { ..append(folder, head, steps), commits: head.commits + 1 }
+  save_head(folder, new_head)
+  Store { folder, head: new_head, database: next }
+}
+
+fn lock(folder: Path, is_shared: Bool) -> io.Lock fails StoreError | io.Error {
+  io.lock("{folder}/", shared: is_shared) catch io.Error { reason: :missing, .. } {
+    fail StoreError.no_store
+  }
+}
+
+fn head_path(folder: Path) -> Path { "{folder}/head" }
+fn log_name(generation: Int) -> Text { "log.{generation}" }
+fn log_path(folder: Path, head: Head) -> Path { "{folder}/{log_name(head.generation)}" }
+
+fn log_damage(head: Head, problem: Str) -> StoreError {
+  :damaged("{log_name(head.generation)} {problem}")
+}
+
+fn read_head(folder: Path) -> Head fails StoreError | io.Error {
+  saved = io.read(head_path(folder)) catch io.Error { reason: :missing, .. } {
+    fail StoreError.no_store
+  }
+
+  layout.decode_head(saved) else fail StoreError.damaged("head can't be decoded")
+}
+
+fn save_head(folder: Path, head: Head) fails StoreError {
+  claim if succeeds { io.save(_, _, true) returned _ }
+
+  io.save(head_path(folder), head.encode()) catch e { fail StoreError.in_doubt(e) }
+}
+
+// Replays the log as one transaction, so that what's read meets the same checks as a commit.
+fn load(folder: Path, head: Head) -> Store fails StoreError | io.Error {
+  steps = read_log(folder, head)
+  database = Database().transact(steps) catch _ { fail log_damage(head, "breaks a constraint") }
+  Store { folder, head, database }
+}
+
+fn read_log(folder: Path, head: Head) -> List<Step> fails StoreError | io.Error {
+  if head.log_size == 0 { return [] }  // The first commit makes the file.
+
+  log = io.open(log_path(folder, head)) catch io.Error { reason: :missing, .. } {
+    fail log_damage(head, "is missing")
+  }
+
+  saved = log.read_exact(0, head.log_size) else fail log_damage(head, "is cut short")
+  if Head {}.extended(saved).log_checksum != head.log_checksum {
+    fail log_damage(head, "has the wrong checksum")
+  }
+
+  layout.decode_steps(saved) else fail log_damage(head, "can't be decoded")
+}
+
+// Makes the steps durable, and returns a head that includes them.
+fn append(folder: Path, head: Head, steps: [Step]) -> Head fails StoreError | io.Error {
+  claim if succeeds { io.Appender.sync returned _ }
+
+  var log = io.open_appender(log_path(folder, head))
+  if log.size < head.log_size { fail log_damage(head, "is cut short") }
+  log.cut_to(head.log_size)  // This drops what an unfinished commit left.
+
+  added = layout.encode_steps(steps)
+  log.add(added)
+  log.sync()
+  head.extended(added)
+}
