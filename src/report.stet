@@ -40,6 +40,13 @@ pub fn schedule(database: Database, panel: Id) -> Text {
   "{tables.panels[panel].name} (panel {panel})\n{body}"
 }
 
+pub fn totals(database: Database) -> Text {
+  panels = database.tables.panels.size.with_noun("panel", "panels")
+  circuits = database.tables.circuits.size.with_noun("circuit", "circuits")
+  outlets = database.tables.outlets.size.with_noun("outlet", "outlets")
+  "{panels}, {circuits}, {outlets}"
+}
+
 // Returns a line for each fault. `step_lines` has the line number of each of the steps.
 pub fn reasons(refusal: Refusal, step_lines: [Int]) -> List<Text> {
   match refusal {
