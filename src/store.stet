@@ -31,7 +31,7 @@ pub fn create(folder: Path) fails StoreError | io.Error {
 
 // Reads and checks all that's committed. It writes nothing.
 pub fn open(folder: Path) -> Store fails StoreError | io.Error {
-  claim never uses files except [files.read, lock]
+  claim never uses files except [files.read, lock, io.sync_parent]
 
   _lock = lock(folder, is_shared: true)
   load(folder, read_head(folder))
@@ -41,7 +41,7 @@ pub fn open(folder: Path) -> Store fails StoreError | io.Error {
 pub fn Store.commit(take self, steps: [Step]) -> Store {
   // Nothing is written for a transaction that's refused.
   claim before append(_, _, _) { Database.transact(_, steps) returned _ }
-  claim never uses files except [files.read, lock, append, save_head]
+  claim never uses files except [files.read, lock, io.sync_parent, append, save_head]
 
   // The head never refers to steps that aren't durable, and success means that it was saved.
   claim before save_head(_, _) { append returned _ }
@@ -87,6 +87,10 @@ fn save_head(folder: Path, head: Head) fails StoreError {
 
 // Replays the log as one transaction, so that what's read meets the same checks as a commit.
 fn load(folder: Path, head: Head) -> Store fails StoreError | io.Error {
+  // Whoever renamed this head may have been killed before syncing its name. A commit that has been
+  // shown to someone mustn't vanish in a power cut.
+  io.sync_parent(head_path(folder))
+
   steps = read_log(folder, head)
   database = Database().transact(steps) catch _ { fail log_damage(head, "breaks a constraint") }
   Store { folder, head, database }

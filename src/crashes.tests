@@ -1,0 +1,124 @@
+// Kills, power cuts, failing disks and concurrent runs, on the real main and a simulated machine.
+import tasks
+import server/scenarios { check_all_or_nothing, check_concurrent, power_loss, run_command }
+import ./main
+
+const house = """
+  add panel main House
+  add panel barn Barn
+  add circuit kitchen main 1
+  add circuit oven main 2
+  add circuit lights barn 1
+  add outlet sink kitchen
+  add outlet range oven
+  add outlet loft lights
+  commit
+  """
+
+table Change   | script: Str {
+  delete_panel | "delete panel main\ncommit"
+  swap         | "move circuit kitchen main 2\nmove circuit oven main 1\ncommit"
+  add_outlet   | "add outlet hood oven\ncommit"
+  add_lathe    | "add circuit lathe barn 2\ncommit"
+  add_saw      | "add circuit saw barn 2\ncommit"
+}
+
+fn with_house(scene: fn()) {
+  scenarios.run(main.main, autostart: false, () => {
+    expect run_command("init db").exit_code == 0
+    expect run_command("run db", input: house).exit_code == 0
+    scene()
+  })
+}
+
+fn check_change(script: Str) {
+  check_all_or_nothing("run db", input: script, reads: ["show db"])
+}
+
+test "whatever fails, a panel is deleted whole or not at all" with scenarios {
+  with_house(() => check_change(Change.delete_panel.script))
+}
+
+test "whatever fails, a swap is made whole or not at all" with scenarios {
+  with_house(() => check_change(Change.swap.script))
+}
+
+test "whatever fails, a store is made whole or not at all" with scenarios {
+  scenarios.run(main.main, autostart: false, () => check_all_or_nothing("init db", reads: [
+    "check db",
+  ]))
+}
+
+test "whatever fails, the first commit is made whole or not at all" with scenarios {
+  scenarios.run(main.main, autostart: false, () => {
+    expect run_command("init db").exit_code == 0
+    check_change(house)
+  })
+}
+
+const three_commits = """
+  add outlet hood oven
+  commit
+  delete panel main
+  commit
+  add panel shed Shed
+  commit
+  """
+
+// What `check` prints after none, one, two and all of those.
+const totals: List<Text> = [
+  "ok at commit 1: 2 panels, 3 circuits, 3 outlets\n",
+  "ok at commit 2: 2 panels, 3 circuits, 4 outlets\n",
+  "ok at commit 3: 1 panel, 1 circuit, 1 outlet\n",
+  "ok at commit 4: 2 panels, 1 circuit, 1 outlet\n",
+]
+
+test "whatever fails, every acknowledged commit is kept, and so is the next one" with scenarios {
+  with_house(() => {
+    outcome = simulate(() => run_command("run db", input: three_commits))
+    acknowledged = outcome.stdout.lines().size
+    if each(false, true) { power_loss() }
+
+    // The commit that was under way may have been saved too, unless the command said otherwise.
+    kept = totals.find(run_command("check db").stdout) else panic("the store isn't at any commit")
+    expect kept == acknowledged or (kept == acknowledged + 1 and outcome.exit_code > 3)
+
+    expect run_command("run db", input: Change.add_lathe.script).stdout == "committed {kept + 2}\n"
+    shown = run_command("show db")
+    power_loss()
+    expect shown.stdout.contains("lathe") and run_command("show db") == shown
+  })
+}
+
+test "two transactions at once act as if one ran after the other" (first: Change, second: Change)
+    with scenarios {
+  with_house(
+    () => check_concurrent(
+      "run db",
+      "run db",
+      reads: ["show db"],
+      first_input: first.script,
+      second_input: second.script,
+    )
+  )
+}
+
+test "a schedule is from before a delete or after it" with scenarios {
+  script = Change.delete_panel.script
+  with_house(() => if each(false, true) {
+    check_concurrent("show db", "run db", reads: ["show db"], second_input: script)
+  } else {
+    check_concurrent("run db", "show db", reads: ["show db"], first_input: script)
+  })
+}
+
+test "of three people who want one position, just one gets it" with scenarios {
+  with_house(() => {
+    codes = simulate(only: [], () => tasks.map_index(3, i => {
+      run_command("run db", input: "add circuit new{i} barn 2\ncommit").exit_code
+    }))
+
+    expect codes.sorted() == [0, 1, 1]
+    expect run_command("check db").stdout == "ok at commit 2: 2 panels, 4 circuits, 3 outlets\n"
+  })
+}
