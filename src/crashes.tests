@@ -1,6 +1,8 @@
 // Kills, power cuts, failing disks and concurrent runs, on the real main and a simulated machine.
 import tasks
-import server/scenarios { check_all_or_nothing, check_concurrent, power_loss, run_command }
+import server/scenarios {
+  check_all_or_nothing, check_concurrent, power_loss, read_file_bytes, run_command,
+}
 import ./main
 
 const house = """
@@ -31,12 +33,27 @@ fn with_house(scene: fn()) {
   })
 }
 
+// Steps that change nothing, but are enough to make their commit rewrite the log.
+fn padding() -> Text { "rename panel barn Barn\n".repeat(60) }
+
 fn check_change(script: Str) {
   check_all_or_nothing("run db", input: script, reads: ["show db"])
 }
 
 test "whatever fails, a panel is deleted whole or not at all" with scenarios {
   with_house(() => check_change(Change.delete_panel.script))
+}
+
+test "whatever fails, a commit that rewrites the log is made whole or not at all" with scenarios {
+  // The old log may outlast a crash. A test below checks that the next commit removes it.
+  with_house(
+    () => check_all_or_nothing(
+      "run db",
+      input: padding() + Change.delete_panel.script,
+      reads: ["show db"],
+      ignored_files: ["db/log.0"],
+    )
+  )
 }
 
 test "whatever fails, a swap is made whole or not at all" with scenarios {
@@ -75,7 +92,9 @@ const totals: List<Text> = [
 
 test "whatever fails, every acknowledged commit is kept, and so is the next one" with scenarios {
   with_house(() => {
-    outcome = simulate(() => run_command("run db", input: three_commits))
+    // With padding, the second commit rewrites the log.
+    script = three_commits.replace("delete", each("", padding()) + "delete")
+    outcome = simulate(() => run_command("run db", input: script))
     acknowledged = outcome.stdout.lines().size
     if each(false, true) { power_loss() }
 
@@ -87,6 +106,7 @@ test "whatever fails, every acknowledged commit is kept, and so is the next one"
     shown = run_command("show db")
     power_loss()
     expect shown.stdout.contains("lathe") and run_command("show db") == shown
+    expect ["db/log.0", "db/log.1"].count(log => read_file_bytes(log) is not none) == 1
   })
 }
 
@@ -104,7 +124,7 @@ test "two transactions at once act as if one ran after the other" (first: Change
 }
 
 test "a schedule is from before a delete or after it" with scenarios {
-  script = Change.delete_panel.script
+  script = each("", padding()) + Change.delete_panel.script
   with_house(() => if each(false, true) {
     check_concurrent("show db", "run db", reads: ["show db"], second_input: script)
   } else {

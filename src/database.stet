@@ -10,6 +10,19 @@ pub type Database { pub readonly tables: Tables }
 
 pub fn Database.new() -> Database { Database { tables: Tables() } }
 
+pub fn Database.record_count(self) -> Int {
+  @tables.panels.size + @tables.circuits.size + @tables.outlets.size
+}
+
+// Returns a transaction that makes this database from an empty one.
+pub fn Database.as_steps(self) -> List<Step> {
+  var steps = List<Step>()
+  for id, panel in @tables.panels { steps.push(:add_panel(id, panel.name)) }
+  for id, circuit in @tables.circuits { steps.push(:add_circuit(id, circuit)) }
+  for id, outlet in @tables.outlets { steps.push(:add_outlet(id, outlet)) }
+  steps
+}
+
 // The tables as a transaction left them, and the ids of the records that are at fault there.
 pub data Faults {
   tables: Tables,

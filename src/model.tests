@@ -141,6 +141,7 @@ test "transactions agree with a plain list of rows" (actions: List<Action>) {
 
     if faults.is_empty() { committed = rows } else { rows = committed }
     expect real_lines(real) == committed.map(row => row.line()).sorted()
+    expect real_lines(Database().transact(real.as_steps())) == real_lines(real)
     steps.clear()
   }
 }

@@ -3,6 +3,9 @@
 // A commit adds its steps to the log, syncs them, and then replaces the head by a rename. That
 // rename is the commit. Committed bytes are never written over, so a crash leaves nothing to
 // repair, and anything that doesn't match the head is damage.
+//
+// Once the log is mostly history, a commit writes the records to a new log instead, and the same
+// rename switches to that.
 import file_trees
 import io
 import ./database { Database }
@@ -16,7 +19,12 @@ pub type StoreError =
   | in_doubt(io.Error)  // The new head may or may not have been saved.
 
 // The store as it was at one commit. It holds no lock, so other runs may have moved on.
-pub type Store { folder: Path, pub readonly head: Head, pub readonly database: Database }
+pub type Store {
+  folder: Path,
+  pub readonly head: Head,
+  pub readonly database: Database,
+  logged_steps: Int,
+}
 
 // Makes an empty store. Its folder has to be empty, since a store replaces and removes files there.
 pub fn create(folder: Path) fails StoreError | io.Error {
@@ -41,20 +49,54 @@ pub fn open(folder: Path) -> Store fails StoreError | io.Error {
 pub fn Store.commit(take self, steps: [Step]) -> Store {
   // Nothing is written for a transaction that's refused.
   claim before append(_, _, _) { Database.transact(_, steps) returned _ }
-  claim never uses files except [files.read, lock, io.sync_parent, append, save_head]
+  claim before rewrite(_, _, _) { Database.transact(_, steps) returned _ }
+  claim never uses files except [
+    files.read,
+    lock,
+    io.sync_parent,
+    append,
+    rewrite,
+    save_head,
+    remove_unused_logs,
+  ]
 
   // The head never refers to steps that aren't durable, and success means that it was saved.
-  claim before save_head(_, _) { append returned _ }
+  claim before save_head(_, _) { append returned _ or rewrite returned _ }
   claim if succeeds { save_head returned _ }
+  claim before remove_unused_logs(_, _) { save_head returned _ }
 
   _lock = lock(@folder, is_shared: false)
   latest = read_head(@folder)
-  Store { folder, head, database } = if latest == @head { take self } else { load(@folder, latest) }
+  Store { folder, head, database, logged_steps } = if latest == @head {
+    take self
+  } else {
+    load(@folder, latest)
+  }
 
   next = database.transact(steps)
-  new_head = Head { ..append(folder, head, steps), commits: head.commits + 1 }
+  (written, step_count) = if is_mostly_history(logged_steps + steps.size, next.record_count()) {
+    (rewrite(folder, head, next.as_steps()), next.record_count())
+  } else {
+    (append(folder, head, steps), logged_steps + steps.size)
+  }
+
+  new_head = Head { ..written, commits: head.commits + 1 }
   save_head(folder, new_head)
-  Store { folder, head: new_head, database: next }
+
+  // The commit stands even if this fails, and the next one tries again.
+  remove_unused_logs(folder, new_head) catch e {
+    Log.line("panels: an unused log wasn't removed: {e}")
+  }
+
+  Store { folder, head: new_head, database: next, logged_steps: step_count }
+}
+
+// This keeps a store of a few records from being rewritten at almost every commit.
+const spare_steps = 32
+
+// A rewrite at least halves the log, so its cost is spread over the steps that led to it.
+fn is_mostly_history(logged_steps: Int, records: Int) -> Bool {
+  logged_steps > 2 * records + spare_steps
 }
 
 fn lock(folder: Path, is_shared: Bool) -> io.Lock fails StoreError | io.Error {
@@ -93,7 +135,7 @@ fn load(folder: Path, head: Head) -> Store fails StoreError | io.Error {
 
   steps = read_log(folder, head)
   database = Database().transact(steps) catch _ { fail log_damage(head, "breaks a constraint") }
-  Store { folder, head, database }
+  Store { folder, head, database, logged_steps: steps.size }
 }
 
 fn read_log(folder: Path, head: Head) -> List<Step> fails StoreError | io.Error {
@@ -123,4 +165,30 @@ fn append(folder: Path, head: Head, steps: [Step]) -> Head fails StoreError | io
   log.add(added)
   log.sync()
   head.extended(added)
+}
+
+// Makes the steps durable as the whole of a new log, and returns a head that refers to it.
+fn rewrite(folder: Path, head: Head, steps: [Step]) -> Head fails io.Error {
+  claim if succeeds {
+    io.stage(_, _, _, true) returned _ and io.sync_parent returned _
+  }
+
+  contents = layout.encode_steps(steps)
+  new_head = Head { commits: head.commits, generation: head.generation + 1 }.extended(contents)
+  path = log_path(folder, new_head)
+  io.remove(path, durable: false)  // An unfinished commit may have left one.
+  io.stage(log_path(folder, head), contents, at: path)
+  io.sync_parent(path)
+  new_head
+}
+
+// A crash can leave the log from before a rewrite, or the new one from a rewrite that didn't
+// finish.
+fn remove_unused_logs(folder: Path, head: Head) fails io.Error {
+  for name in io.list_names(folder) {
+    generation = name.trim_prefix("log.").parse_digits(10) else continue
+    if generation != head.generation and name == log_name(generation) {
+      io.remove("{folder}/{name}")
+    }
+  }
 }

@@ -59,3 +59,28 @@ test "a store that has lost a file isn't taken for an empty one" {
   expect open("db") fails :damaged("log.0 is missing")
   expect create("db") fails :not_empty
 }
+
+test "a log that's mostly history is rewritten, and only unused logs are removed" {
+  var store = store_with_panel()
+  for name in ["log.0.bak", "log.00", "0"] { Fs.files["db/{name}"] = [] }
+  for i in 0..100 { store = store.commit([:rename_panel("a", "name {i}")]) }
+
+  expect io.list_names("db") == ["0", "head", "log.0.bak", "log.00", "log.2"]
+  expect open("db").head.commits == 101 and open("db").logged_steps == store.logged_steps
+  expect open("db").database.tables.panels["a"].name == "name 99"
+}
+
+test "deleting most of the records frees their space" {
+  many = List.filled_by(100, i => Step.add_panel("p{i}", "p{i}"))
+  store = store_with_panel().commit(many)
+  _ = store.commit(many.map(step => Step.delete(:panel, step.target().id)))
+  expect io.read("db/log.1") == layout.encode_steps(add_panel("a"))
+  expect not io.exists("db/log.0")
+}
+
+test "a run that's behind a rewrite catches up" {
+  first = store_with_panel()
+  _ = open("db").commit(add_panel("b") + List.filled(40, Step.rename_panel("a", "z")))
+  expect io.exists("db/log.1")
+  expect panel_ids(first.commit(add_panel("c"))) == ["a", "b", "c"]
+}
