@@ -84,3 +84,11 @@ test "a run that's behind a rewrite catches up" {
   expect io.exists("db/log.1")
   expect panel_ids(first.commit(add_panel("c"))) == ["a", "b", "c"]
 }
+
+test "a store can be rewritten at its first commit, and down to nothing" {
+  create("db")
+  churn = List.filled(40, Step.rename_panel("a", "z"))
+  _ = open("db").commit(add_panel("a") + churn + [:delete(:panel, "a")])
+  expect io.list_names("db") == ["head", "log.1"]
+  expect panel_ids(open("db").commit(add_panel("b"))) == ["b"]
+}
