@@ -92,3 +92,10 @@ test "a store can be rewritten at its first commit, and down to nothing" {
   expect io.list_names("db") == ["head", "log.1"]
   expect panel_ids(open("db").commit(add_panel("b"))) == ["b"]
 }
+
+test "a log that's cut while the store is open isn't added to" {
+  store = store_with_panel()
+  Fs.files["db/log.0"].truncate(1)
+  expect store.commit(add_panel("b")) fails :damaged("log.0 is cut short")
+  expect Fs.files["db/log.0"].size == 1
+}
