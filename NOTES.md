@@ -21,3 +21,12 @@
 6. Once I'm told that a transaction is committed, it's there, whenever the program is killed. One
    that was interrupted is there whole or not at all.
 7. Damaged files are reported, and never shown as a schedule or written over.
+
+## Other rules
+- Ids are compared exactly. A panel, a circuit and an outlet may all have the same id.
+- An id or a panel's name can't be blank, and no word may have a control character in it.
+- A transaction that's refused over an id names only the first such step.
+- A `commit` with no steps is acknowledged, and takes a number like any other.
+- Panels are printed in order of name, circuits of position, and outlets of id, compared as text.
+- If one panel's name is another's id, `show` prints the one with that name.
+- A commit removes any file in the store that's named `log.N` and isn't the log in use.
