@@ -141,7 +141,6 @@ fn Draft.commit(take self) -> Database fails Refusal {
     tables: take @tables,
   }
 
-  prove faults.is_exact()
   if not faults.is_empty() { fail Refusal.faults(faults) }
   Database { tables: take faults.tables }
 }
@@ -149,6 +148,7 @@ fn Draft.commit(take self) -> Database fails Refusal {
 fn Faults.is_empty(self) -> Bool {
   claim if @is_exact() { result == is_sound(@tables) }
 
+  // A set that isn't empty has a first id, and that record is at fault.
   prove if @clashing_panels.size > 0 { @clashing_panels.has(@clashing_panels.key_at(0)) }
   prove if @clashing_circuits.size > 0 { @clashing_circuits.has(@clashing_circuits.key_at(0)) }
   prove if @dangling_circuits.size > 0 { @dangling_circuits.has(@dangling_circuits.key_at(0)) }

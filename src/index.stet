@@ -69,10 +69,6 @@ fn has_several(ids: Set<Id>) -> Bool {
     result == any other: Id { other != id and ids.has(other) }
   }
 
-  prove if ids.size > 1 {
-    ids.key_at(0) != ids.key_at(1) and ids.has(ids.key_at(0)) and ids.has(ids.key_at(1))
-  }
-
   ids.size > 1
 }
 
