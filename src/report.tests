@@ -16,8 +16,11 @@ const house_script = """
 
 fn house() -> Database { Database().transact(steps_of(house_script)) }
 
+// The steps are numbered from line 11.
 fn reasons_for(text: Str) -> List<Text> {
-  _ = house().transact(steps_of(text)) catch Refusal(refusal) { return reasons(refusal, [11, 12]) }
+  steps = steps_of(text)
+  lines = List.filled_by(steps.size, i => 11 + i)
+  _ = house().transact(steps) catch Refusal(refusal) { return reasons(refusal, lines) }
   []
 }
 
