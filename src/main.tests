@@ -78,6 +78,29 @@ test "a refused transaction names its faults, changes no file and ends the run" 
   })
 }
 
+test "a step that's refused over its id is given by its line in the script" with scenarios {
+  with_house(() => {
+    text = """
+      delete outlet range
+      commit
+      delete panel barn
+      rollback
+      # The sink goes with its circuit.
+      delete circuit kitchen
+
+      label outlet sink Sink
+      delete outlet range
+      commit
+      """
+    message = """
+      line 10: the transaction is refused, and changed nothing:
+        outlet sink doesn't exist (line 8)
+      """
+    expect run_script(text) == CommandResult { ..failure(1, message), stdout: "committed 2\n" }
+    expect run_command("check db").stdout == "ok at commit 2: 2 panels, 2 circuits, 1 outlet\n"
+  })
+}
+
 test "a transaction that's rolled back, malformed or unfinished changes nothing" with scenarios {
   with_house(() => {
     expect run_script("delete panel main\nrollback\n") == CommandResult {}

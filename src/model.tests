@@ -1,6 +1,7 @@
-// Compares transactions with a slow model that's written from the spec. It has one list of rows and
-// no indexes, and it checks every pair of rows at each commit.
+// Compares transactions, and what's printed about them, with a slow model that's written from the
+// spec. It has one list of rows and no indexes, and it checks every pair of rows at each commit.
 import ./database { Database, Refusal }
+import ./report
 import ./script
 import ./steps { Kind, Step }
 
@@ -8,8 +9,8 @@ import ./steps { Kind, Step }
 type Name = a | b | c
 type Key = Int where 1 <= it <= 3
 
-// A key is a panel's name or a circuit's position.
-data Row { kind: Kind, id: Name, parent: Name, key: Key, is_labeled: Bool }
+// A key is a panel's name or a circuit's position. A name may be typed in capitals.
+data Row { kind: Kind, id: Name, parent: Name, key: Key, is_capitals: Bool, is_labeled: Bool }
 
 type Action = add(Row) | move(Row) | label(Row) | delete(Row) | commit
 
@@ -32,7 +33,7 @@ fn Row.clashes_with(self, other: Row) -> Bool {
 // The words that give a row's name or its place.
 fn Row.place(self) -> Text {
   match @kind {
-    :panel => "name{@key}"
+    :panel => "{if @is_capitals { "NAME" } else { "name" }}{@key}"
     :circuit => "{@parent.name} {@key}"
     :outlet => "{@parent.name}"
   }
@@ -94,6 +95,54 @@ fn model_faults(rows: [Row]) -> List<Text> {
   faults.sorted()
 }
 
+// What a refusal has to say: a line for each clash, and then one for each dangling reference.
+fn model_reasons(unsorted: [Row]) -> List<Text> {
+  rows = unsorted.sorted_by(row => (Int(row.kind), Int(row.id)))
+  var clashes = List<Text>(), dangling = List<Text>()
+  for row in rows {
+    rivals = rows.filter(other => row.clashes_with(other))
+    if rivals.first() is some(rival) and Int(row.id) < Int(rival.id) {
+      ids = "{row.id.name}, {rivals.map(other => "{other.id.name}").join(", ")}"
+      clashes.push(
+        if row.kind == :panel {
+          "panels {ids} share the name {row.place()}"
+        } else {
+          "circuits {ids} share position {row.key} in panel {row.parent.name}"
+        }
+      )
+    }
+
+    if row.kind != :panel and not rows.any(other => row.is_child_of(other)) {
+      parent = "{if row.kind == :circuit { "panel" } else { "circuit" }} {row.parent.name}"
+      dangling.push("{row.title()} refers to {parent}, which doesn't exist")
+    }
+  }
+
+  clashes + dangling
+}
+
+// Every schedule, apart from its spacing, which report.tests covers.
+fn model_schedules(rows: [Row]) -> Text {
+  var text = ""
+  for panel in rows.filter(row => row.kind == :panel).sorted_by(row => row.key) {
+    circuits = rows.filter(row => row.is_child_of(panel)).sorted_by(row => row.key)
+    text.add("\n{panel.place()} (panel {panel.id.name})\n")
+    text.add(if circuits.is_empty() { "No circuits\n" } else { "Position Circuit Outlet Label\n" })
+    for circuit in circuits {
+      text.add("{circuit.key} {circuit.id.name} {circuit.label()}\n")
+      for outlet in rows.filter(row => row.is_child_of(circuit)).sorted_by(row => Int(row.id)) {
+        text.add("{outlet.id.name} {outlet.label()}\n")
+      }
+    }
+  }
+
+  text
+}
+
+fn without_spacing(text: Str) -> List<Text> {
+  text.trim().lines().map(line => line.words().list().join(" "))
+}
+
 fn real_faults(refusal: Refusal) -> List<Text> {
   :faults(faults) = refusal else panic("a step was refused over its id")
   lines = faults.clashing_panels.map(id => "clashing panel {id}")
@@ -114,8 +163,23 @@ fn real_lines(real: Database) -> List<Text> {
 fn first_actions() -> List<Action> {
   var actions = List<Action>()
   for kind in Kind.all {
-    actions.push(:add(Row { kind, id: :a, parent: :a, key: 1, is_labeled: true }))
-    actions.push(:add(Row { kind, id: :b, parent: :b, key: 2, is_labeled: false }))
+    actions.push(:add(Row {
+      kind,
+      id: :a,
+      parent: :a,
+      key: 1,
+      is_capitals: true,
+      is_labeled: true,
+    }))
+
+    actions.push(:add(Row {
+      kind,
+      id: :b,
+      parent: :b,
+      key: 2,
+      is_capitals: false,
+      is_labeled: false,
+    }))
   }
 
   actions + [:commit]
@@ -134,6 +198,7 @@ test "transactions agree with a plain list of rows" (actions: List<Action>) {
     var faults = List<Text>()
     real = real.transact(steps) catch refusal {
       faults = real_faults(refusal)
+      expect report.reasons(refusal, []) == model_reasons(rows)
       copy real
     }
 
@@ -141,6 +206,7 @@ test "transactions agree with a plain list of rows" (actions: List<Action>) {
 
     if faults.is_empty() { committed = rows } else { rows = committed }
     expect real_lines(real) == committed.map(row => row.line()).sorted()
+    expect without_spacing(report.schedules(real)) == without_spacing(model_schedules(committed))
     expect real_lines(Database().transact(real.as_steps())) == real_lines(real)
     steps.clear()
   }

@@ -61,6 +61,56 @@ test "a refusal names each record at fault" {
   ]
 }
 
+test "each name that panels share gets its own line" {
+  text = """
+    add panel z BARN
+    add panel annex 'main house '
+    add panel shed Shed
+    add panel e1 Café
+    add panel e2 Cafe\u{301}
+    """
+  expect reasons_for(text) == [
+    "panels annex, main share the name 'main house '",
+    "panels e1, e2 share the name 'Café'",
+    "panels outside, z share the name barn",
+  ]
+}
+
+test "each position that circuits share gets its own line, in each panel" {
+  text = """
+    add circuit hob main 9
+    add circuit dryer main 10
+    add circuit saw outside 9
+    add circuit lathe outside 9
+    add circuit lights outside 10
+    """
+  expect reasons_for(text) == [
+    "circuits dryer, oven share position 10 in panel main",
+    "circuits hob, kitchen share position 9 in panel main",
+    "circuits lathe, saw share position 9 in panel outside",
+  ]
+}
+
+test "each dangling reference gets its own line, even if it's to the same record" {
+  text = """
+    add outlet lamp attic
+    add outlet fan attic
+    move outlet k2 'back porch'
+    add circuit pump well 1
+    add circuit heater well 1
+    move circuit oven 'old one' 1
+    """
+  expect reasons_for(text) == [
+    "circuits heater, pump share position 1 in panel well",
+    "circuit heater refers to panel well, which doesn't exist",
+    "circuit oven refers to panel 'old one', which doesn't exist",
+    "circuit pump refers to panel well, which doesn't exist",
+    "outlet fan refers to circuit attic, which doesn't exist",
+    "outlet k2 refers to circuit 'back porch', which doesn't exist",
+    "outlet lamp refers to circuit attic, which doesn't exist",
+  ]
+}
+
 test "a step that's refused over its id is given by its line" {
   expect reasons_for("add outlet k1 oven") == ["outlet k1 already exists (line 11)"]
   expect reasons_for("delete panel main\ndelete outlet k1") == ["outlet k1 doesn't exist (line 12)"]
