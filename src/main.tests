@@ -147,6 +147,22 @@ test "a damaged store is reported and left alone" with scenarios {
   })
 }
 
+test "an open session doesn't acknowledge a commit to a log that's been damaged" with scenarios {
+  with_house(() => {
+    typist = start_command("run db")
+    typist.type_text("delete outlet sink\ncommit\n")
+    expect becomes_true(5s, () => typist.stdout() == "committed 2\n")
+
+    var log = read_file_bytes("db/log.0") else panic("there's no log")
+    log[10] ^= 1
+    write_file("db/log.0", log)
+    typist.type_text("delete outlet range\ncommit\n")
+    expect typist.wait_for_exit(5s) == 3 and typist.stdout() == "committed 2\n"
+    expect typist.stderr() == "panels: the store is damaged: log.0 has the wrong checksum\n"
+    expect read_file_bytes("db/log.0") == log
+  })
+}
+
 test "mistakes in a command line" with scenarios {
   with_house(() => {
     expect run_command("init db") == failure(3, "a new store needs an empty folder")

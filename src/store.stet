@@ -24,6 +24,7 @@ pub type Store {
   pub readonly head: Head,
   pub readonly database: Database,
   logged_steps: Int,
+  bookmark: io.Bookmark?,  // How this run's last commit left the log.
 }
 
 // Makes an empty store. Its folder has to be empty, since a store replaces and removes files there.
@@ -48,7 +49,7 @@ pub fn open(folder: Path) -> Store fails StoreError | io.Error {
 // Runs a transaction on the latest commit, and returns once it's durable.
 pub fn Store.commit(take self, steps: [Step]) -> Store {
   // Nothing is written for a transaction that's refused.
-  claim before append(_, _, _) { Database.transact(_, steps) returned _ }
+  claim before append(_, _, _, _) { Database.transact(_, steps) returned _ }
   claim before rewrite(_, _, _) { Database.transact(_, steps) returned _ }
   claim never uses files except [
     files.read,
@@ -67,17 +68,19 @@ pub fn Store.commit(take self, steps: [Step]) -> Store {
 
   _lock = lock(@folder, is_shared: false)
   latest = read_head(@folder)
-  Store { folder, head, database, logged_steps } = if latest == @head {
+  Store { folder, head, database, logged_steps, bookmark } = if latest == @head {
     take self
   } else {
     load(@folder, latest)
   }
 
   next = database.transact(steps)
-  (written, step_count) = if is_mostly_history(logged_steps + steps.size, next.record_count()) {
-    (rewrite(folder, head, next.as_steps()), next.record_count())
+  should_rewrite = is_mostly_history(logged_steps + steps.size, next.record_count())
+  step_count = if should_rewrite { next.record_count() } else { logged_steps + steps.size }
+  (written, new_bookmark) = if should_rewrite {
+    (rewrite(folder, head, next.as_steps()), none)
   } else {
-    (append(folder, head, steps), logged_steps + steps.size)
+    append(folder, head, steps, bookmark)
   }
 
   new_head = Head { ..written, commits: head.commits + 1 }
@@ -88,7 +91,7 @@ pub fn Store.commit(take self, steps: [Step]) -> Store {
     Log.line("panels: an unused log wasn't removed: {e}")
   }
 
-  Store { folder, head: new_head, database: next, logged_steps: step_count }
+  Store { folder, head: new_head, database: next, logged_steps: step_count, bookmark: new_bookmark }
 }
 
 // This keeps a store of a few records from being rewritten at almost every commit.
@@ -135,10 +138,15 @@ fn load(folder: Path, head: Head) -> Store fails StoreError | io.Error {
 
   steps = read_log(folder, head)
   database = Database().transact(steps) catch _ { fail log_damage(head, "breaks a constraint") }
-  Store { folder, head, database, logged_steps: steps.size }
+  Store { folder, head, database, logged_steps: steps.size, bookmark: none }
 }
 
 fn read_log(folder: Path, head: Head) -> List<Step> fails StoreError | io.Error {
+  layout.decode_steps(read_committed(folder, head)) else fail log_damage(head, "can't be decoded")
+}
+
+// Returns the committed part of the log, and fails unless that matches the head.
+fn read_committed(folder: Path, head: Head) -> List<u8> fails StoreError | io.Error {
   if head.log_size == 0 { return [] }  // The first commit makes the file.
 
   log = io.open(log_path(folder, head)) catch io.Error { reason: :missing, .. } {
@@ -150,28 +158,45 @@ fn read_log(folder: Path, head: Head) -> List<Step> fails StoreError | io.Error 
     fail log_damage(head, "has the wrong checksum")
   }
 
-  layout.decode_steps(saved) else fail log_damage(head, "can't be decoded")
+  saved
 }
 
+// A file's size and times can miss a change. Reading this much takes less time than a sync, so a
+// log up to this size is checked at every commit, whatever they say.
+const always_checked_size = 65_536
+
 // Makes the steps durable, and returns a head that includes them.
-fn append(folder: Path, head: Head, steps: [Step]) -> Head fails StoreError | io.Error {
+fn append(
+  folder: Path,
+  head: Head,
+  steps: [Step],
+  take bookmark: io.Bookmark?,
+) -> (Head, io.Bookmark?) fails StoreError | io.Error {
   claim if succeeds { io.Appender.sync returned _ }
 
-  var log = io.open_appender(log_path(folder, head))
-  if log.size < head.log_size { fail log_damage(head, "is cut short") }
+  // The log may have been damaged since it was loaded, and then these steps could never be read.
+  path = log_path(folder, head)
+  if head.log_size > 0 and not io.exists(path) { fail log_damage(head, "is missing") }
+  var log = io.open_appender(path, bookmark)
+  if log.change is not :same or head.log_size <= always_checked_size {
+    _ = read_committed(folder, head)
+  }
+
   log.cut_to(head.log_size)  // This drops what an unfinished commit left.
 
   added = layout.encode_steps(steps)
   log.add(added)
   log.sync()
-  head.extended(added)
+  (head.extended(added), log.into_bookmark())
 }
 
 // Makes the steps durable as the whole of a new log, and returns a head that refers to it.
-fn rewrite(folder: Path, head: Head, steps: [Step]) -> Head fails io.Error {
+fn rewrite(folder: Path, head: Head, steps: [Step]) -> Head fails StoreError | io.Error {
   claim if succeeds {
     io.stage(_, _, _, true) returned _ and io.sync_parent returned _
   }
+
+  _ = read_committed(folder, head)  // A damaged log is reported, and not replaced.
 
   contents = layout.encode_steps(steps)
   new_head = Head { commits: head.commits, generation: head.generation + 1 }.extended(contents)

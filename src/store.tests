@@ -1,4 +1,5 @@
 import system { FakeDisk }
+import tasks
 import ./tables { Outlet }
 
 with Fs, Disk, FileInfo, FileControl = FakeDisk.new()
@@ -19,9 +20,10 @@ test "commits are there when the store is opened again" {
 
 test "a commit is judged against what other runs have committed" {
   first = store_with_panel()
+  second = open("db")
   _ = open("db").commit(add_panel("b"))
   expect first.commit([:add_panel("c", "b")]) fails :faults(_)
-  expect panel_ids(first.commit(add_panel("c"))) == ["a", "b", "c"]
+  expect panel_ids(second.commit(add_panel("c"))) == ["a", "b", "c"]
 }
 
 test "what an unfinished commit left is ignored, and then written over" {
@@ -49,7 +51,8 @@ test "a change to any committed byte is reported, and so is a cut" {
 
 test "a log that has an orphan is refused, even with the right checksum" {
   store = store_with_panel()
-  save_head("db", append("db", store.head, [:add_outlet("o", Outlet { circuit: "c", label: "" })]))
+  orphan = Step.add_outlet("o", Outlet { circuit: "c", label: "" })
+  save_head("db", append("db", store.head, [orphan], none).0)
   expect open("db") fails :damaged("log.0 breaks a constraint")
 }
 
@@ -98,4 +101,57 @@ test "a log that's cut while the store is open isn't added to" {
   Fs.files["db/log.0"].truncate(1)
   expect store.commit(add_panel("b")) fails :damaged("log.0 is cut short")
   expect Fs.files["db/log.0"].size == 1
+}
+
+// The log is short, or else too long to be read again at every commit.
+fn store_to_damage() -> Store {
+  name = each("b", "b".repeat(100_000))
+  store = store_with_panel().commit([:add_panel("b", name)])
+  if each(false, true) { open("db") } else { store }
+}
+
+// A commit that adds to the log, or else one that rewrites it.
+fn either_commit() -> List<Step> { List.filled(each(1, 40), Step.rename_panel("a", "z")) }
+
+test "a log that's changed while the store is open is reported, and left alone" {
+  store = store_to_damage()
+  log = io.open_to_write("db/log.0")
+  at = each(0, store.head.log_size - 1)
+  _ = tasks.sleep(1s)
+  log.write_at(at, [Fs.files["db/log.0"][at] ^ 1])
+
+  files = copy Fs.files
+  expect store.commit(either_commit()) fails :damaged("log.0 has the wrong checksum")
+  expect Fs.files == files
+}
+
+test "a log that's removed while the store is open is reported, and isn't made again" {
+  store = store_to_damage()
+  io.remove("db/log.0")
+  expect store.commit(either_commit()) fails :damaged("log.0 is missing")
+  expect io.list_names("db") == ["head"]
+}
+
+test "a log that's replaced by a good copy while the store is open is still added to" {
+  store = store_to_damage()
+  io.save("db/log.0", io.read("db/log.0") + layout.encode_steps(add_panel("unfinished")))
+  _ = store.commit(add_panel("c"))
+  expect panel_ids(open("db")) == ["a", "b", "c"]
+}
+
+test "a change that the disk's times don't show is found in a short log, and before a rewrite" {
+  (name, step_count) = each(("b", 1), ("b".repeat(100_000), 40))
+  store = store_with_panel().commit([:add_panel("b", name)])
+  Fs.files["db/log.0"][0] ^= 1
+  expect store.commit(List.filled(step_count, Step.rename_panel("a", "z"))) fails :damaged(_)
+}
+
+test "a long log that nobody else has touched isn't read again at each commit" {
+  store = store_with_panel().commit([:add_panel("b", "b".repeat(100_000))])
+  before = Disk.read_at.calls.size
+  _ = store.commit(add_panel("c")).commit(add_panel("d"))
+  during = Disk.read_at.calls.size - before
+  expect during == 0
+  _ = open("db")
+  expect Disk.read_at.calls.size > before
 }
