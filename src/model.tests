@@ -1,9 +1,11 @@
 // Compares transactions, and what's printed about them, with a slow model that's written from the
 // spec. It has one list of rows and no indexes, and it checks every pair of rows at each commit.
+import system { FakeDisk }
 import ./database { Database, Refusal }
 import ./report
 import ./script
 import ./steps { Kind, Step }
+import ./store
 
 // With so few ids and keys, steps often meet. Each kind of record uses the same ids.
 type Name = a | b | c
@@ -185,14 +187,15 @@ fn first_actions() -> List<Action> {
   actions + [:commit]
 }
 
+fn step_of(line: Str) -> Step {
+  some(:step(step)) = script.parse(line) else panic("{line} isn't a step")
+  step
+}
+
 test "transactions agree with a plain list of rows" (actions: List<Action>) {
   var real = Database(), steps = List<Step>(), committed = List<Row>(), rows = List<Row>()
   for action in first_actions() + actions + [:commit] {
-    if act(edit rows, action) is some(line) {
-      some(:step(step)) = script.parse(line) else panic("{line} isn't a step")
-      steps.push(step)
-    }
-
+    if act(edit rows, action) is some(line) { steps.push(step_of(line)) }
     if action != :commit { continue }
 
     var faults = List<Text>()
@@ -209,5 +212,43 @@ test "transactions agree with a plain list of rows" (actions: List<Action>) {
     expect without_spacing(report.schedules(real)) == without_spacing(model_schedules(committed))
     expect real_lines(Database().transact(real.as_steps())) == real_lines(real)
     steps.clear()
+  }
+}
+
+// One transaction, by either of two sessions. Padding makes its commit rewrite the log.
+data Turn { is_other_session: Bool, actions: Actions, is_padded: Bool }
+type Actions = List<Action> where it.size <= 8
+type Turns = List<Turn> where it.size <= 12
+
+fn padding() -> List<Step> {
+  List.filled(40, [step_of("add panel x X"), step_of("delete panel x")]).flat_map(pair => copy pair)
+}
+
+test "two sessions that take turns leave files that agree with the model" (turns: Turns)
+    with Fs, Disk, FileInfo, FileControl = FakeDisk.new() {
+  store.create("db")
+  var session = store.open("db"), other = store.open("db"), committed = List<Row>(), commits = 0
+  first_turn = Turn { is_other_session: false, actions: first_actions(), is_padded: false }
+  for turn in [first_turn] + turns {
+    if turn.is_other_session { swap(edit session, edit other) }
+
+    var rows = committed, steps = if turn.is_padded { padding() } else { [] }
+    for action in turn.actions {
+      if act(edit rows, action) is some(line) { steps.push(step_of(line)) }
+    }
+
+    var faults = List<Text>()
+    session = session.commit(steps) catch Refusal(refusal) {
+      faults = real_faults(refusal)
+      store.open("db")
+    }
+
+    expect faults == model_faults(rows)
+    if faults.is_empty() { (committed, commits) = (rows, commits + 1) }
+
+    reopened = store.open("db")
+    expect real_lines(reopened.database) == committed.map(row => row.line()).sorted()
+    expect real_lines(session.database) == real_lines(reopened.database)
+    expect session.head.commits == commits and reopened.head == session.head
   }
 }

@@ -1,6 +1,6 @@
 import system { FakeDisk }
 import tasks
-import ./tables { Outlet }
+import ./tables { Circuit, Outlet, Slot }
 
 with Fs, Disk, FileInfo, FileControl = FakeDisk.new()
 
@@ -86,6 +86,41 @@ test "a run that's behind a rewrite catches up" {
   _ = open("db").commit(add_panel("b") + List.filled(40, Step.rename_panel("a", "z")))
   expect io.exists("db/log.1")
   expect panel_ids(first.commit(add_panel("c"))) == ["a", "b", "c"]
+}
+
+test "a run that's behind an empty commit doesn't reuse its number" {
+  first = store_with_panel()
+  expect open("db").commit([]).head.commits == 2
+  expect first.commit([]).head.commits == 3 and open("db").head.commits == 3
+}
+
+test "a run that's behind a rewrite catches up, even if the new log has the same size" {
+  first = store_with_panel()
+  second = open("db").commit(List.filled(40, Step.rename_panel("a", "z")))
+  expect second.head.generation == 1 and second.head.log_size == first.head.log_size
+
+  _ = first.commit([:add_panel("b", "a")])
+  panels = open("db").database.tables.panels
+  expect panels["a"].name == "z" and panels["b"].name == "a"
+}
+
+test "a run catches up with a store that was made again, even at the same number and size" {
+  first = store_with_panel()
+  io.remove_tree("db")
+  create("db")
+  _ = open("db").commit(add_panel("z"))
+  expect panel_ids(first.commit(add_panel("b"))) == ["b", "z"]
+}
+
+test "a rewrite keeps each name and label as it was typed" {
+  create("db")
+  records: List<Step> = [
+    :add_panel("P", " Cafe\u{301} "),
+    :add_circuit("C", Circuit { slot: Slot { panel: "P", position: 7 }, label: " Oven " }),
+    :add_outlet("O", Outlet { circuit: "C", label: " Range " }),
+  ]
+  _ = open("db").commit(records + List.filled(40, Step.move_outlet("O", "C")))
+  expect layout.decode_steps(io.read("db/log.1")) == records
 }
 
 test "a store can be rewritten at its first commit, and down to nothing" {
