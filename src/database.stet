@@ -2,6 +2,7 @@
 // through a Draft, which may break any of them until it commits.
 import ./constraints { is_sound, lacks_circuit, lacks_panel, share_name, share_slot }
 import ./index { Id }
+import ./meaning { Records }
 import ./steps { Step, Target }
 import ./tables { Circuit, Outlet, Panel, Slot, Tables }
 
@@ -49,13 +50,66 @@ pub type Refusal =
   | id_unknown(step_index: Size, Target)
   | faults(Faults)
 
+// A refusal gives the first step that isn't allowed, or else how the transaction would have ended.
+pub spec fn Refusal.is_true_of(self, start: Records, steps: [Step]) -> Bool {
+  match self {
+    :id_taken(at, target) | :id_unknown(at, target) => at < steps.size
+      and start.allow_all(steps[..at])
+      and not start.after(steps[..at]).allow(steps[at])
+      and target == steps[at].target()
+      and steps[at].is_add() == (self is :id_taken(_, _))
+    :faults(named) => start.allow_all(steps) and start.after(steps).are_in(named.tables)
+  }
+}
+
 // Runs a transaction. It works in place, so that its cost depends on the records that it touches
 // and not on the size of the database. A refusal discards the half-changed database.
 pub fn Database.transact(take self, steps: [Step]) -> Database fails Refusal {
+  // It makes just the changes that its steps describe.
+  claim every start: Records {
+    if succeeds and start.are_in(old @tables) {
+      start.allow_all(steps) and start.after(steps).are_in(result.tables)
+    }
+  }
+
+  // Apart from each step's own id, only how it ends is judged.
+  claim every start: Records, ending: Tables {
+    if start.are_in(old @tables) and start.after(steps).are_in(ending) {
+      succeeds == (start.allow_all(steps) and is_sound(ending))
+    }
+  }
+
+  claim every start: Records {
+    if fails refusal and start.are_in(old @tables) { refusal.is_true_of(start, steps) }
+  }
+
   claim if fails :faults(named) { named.is_exact() and not is_sound(named.tables) }
 
   var draft = Draft { tables: take @tables }
-  for index, step in steps { draft.apply(index, step) }
+  for index, step in steps {
+    invariant every start: Records {
+      if start.are_in(old @tables) {
+        start.allow_all(steps[..index]) and start.after(steps[..index]).are_in(draft.tables)
+      }
+    }
+
+    prove every start: Records {
+      if start.allow_all(steps) { start.after(steps[..index]).allow(step) }
+    } by {
+      meaning.allows_each(start, steps, index)
+    }
+
+    draft.apply(index, step)
+  }
+
+  prove every start: Records, ending: Tables {
+    if start.are_in(old @tables) and start.after(steps).are_in(ending) {
+      is_sound(ending) == is_sound(draft.tables)
+    }
+  } by {
+    meaning.records_decide_soundness(start.after(steps), ending, draft.tables)
+  }
+
   draft.commit()
 }
 
@@ -92,6 +146,20 @@ fn has_record(tables: Tables, target: Target) -> Bool {
 fn Draft.apply(edit self, index: Size, step: Step) fails Refusal {
   // A step is refused only over its own id, and never for a clash or a dangling reference.
   claim fails == (step.is_add() == has_record(old @tables, step.target()))
+  claim if fails refusal {
+    refusal is :id_taken(at, target) | :id_unknown(at, target)
+      and at == index
+      and target == step.target()
+      and step.is_add() == (refusal is :id_taken(_, _))
+  }
+
+  claim every before: Records {
+    if before.are_in(old @tables) { succeeds == before.allow(step) }
+  }
+
+  claim every before: Records {
+    if succeeds and before.are_in(old @tables) { before.after_step(step).are_in(@tables) }
+  }
 
   target = step.target()
   exists = has_record(@tables, target)
@@ -130,6 +198,7 @@ fn Draft.put_outlet(edit self, id: Id, take outlet: Outlet) {
 
 fn Draft.commit(take self) -> Database fails Refusal {
   claim succeeds == is_sound(old @tables)
+  claim succeeds or fails :faults(_)
   claim if succeeds { identical(result.tables, old @tables) }
   claim if fails :faults(named) { named.is_exact() and identical(named.tables, old @tables) }
 
