@@ -2,14 +2,18 @@
 // through a Draft, which may break any of them until it commits.
 import ./constraints { is_sound, lacks_circuit, lacks_panel, share_name, share_slot }
 import ./index { Id }
-import ./meaning { Records }
+import ./meaning { Records, no_records }
 import ./steps { Step, Target }
 import ./tables { Circuit, Outlet, Panel, Slot, Tables }
 
 pub type Database { pub readonly tables: Tables }
   claim is_sound(@tables)
 
-pub fn Database.new() -> Database { Database { tables: Tables() } }
+pub fn Database.new() -> Database {
+  claim no_records().are_in(result.tables)
+
+  Database { tables: Tables() }
+}
 
 pub fn Database.record_count(self) -> Int {
   @tables.panels.size + @tables.circuits.size + @tables.outlets.size
@@ -17,10 +21,50 @@ pub fn Database.record_count(self) -> Int {
 
 // Returns a transaction that makes this database from an empty one.
 pub fn Database.as_steps(self) -> List<Step> {
+  claim no_records().allow_all(result) and no_records().after(result).are_in(@tables)
+
   var steps = List<Step>()
-  for id, panel in @tables.panels { steps.push(:add_panel(id, panel.name)) }
-  for id, circuit in @tables.circuits { steps.push(:add_circuit(id, circuit)) }
-  for id, outlet in @tables.outlets { steps.push(:add_outlet(id, outlet)) }
+  for id, panel in @tables.panels {
+    spec made = no_records().after(steps)
+
+    invariant no_records().allow_all(steps)
+    invariant every p: Id {
+      made.panel_names.get(p) == if _rest.has(p) { none } else { @tables.panels.get(p)?.name }
+    }
+
+    invariant made.circuits.is_empty() and made.outlets.is_empty()
+
+    steps.push(:add_panel(id, panel.name))
+  }
+
+  spec with_panels = no_records().after(steps)
+  for id, circuit in @tables.circuits {
+    spec made = no_records().after(steps)
+
+    invariant no_records().allow_all(steps)
+    invariant every c: Id {
+      made.circuits.get(c) == if _rest.has(c) { none } else { @tables.circuits.get(c) }
+    }
+
+    invariant identical(made, Records { ..with_panels, circuits: made.circuits })
+
+    steps.push(:add_circuit(id, circuit))
+  }
+
+  spec with_circuits = no_records().after(steps)
+  for id, outlet in @tables.outlets {
+    spec made = no_records().after(steps)
+
+    invariant no_records().allow_all(steps)
+    invariant every o: Id {
+      made.outlets.get(o) == if _rest.has(o) { none } else { @tables.outlets.get(o) }
+    }
+
+    invariant identical(made, Records { ..with_circuits, outlets: made.outlets })
+
+    steps.push(:add_outlet(id, outlet))
+  }
+
   steps
 }
 
@@ -258,4 +302,28 @@ fn Draft.dangling_outlets(self) -> Set<Id> {
   @written_outlets.filter(id => {
     @tables.outlets.get(id) is some(outlet) and not @tables.circuits.has(outlet.circuit)
   })
+}
+
+// The steps of `as_steps` are accepted, and give the same records back.
+pub proof fn as_steps_reads_back(database: Database) {
+  claim Database().transact(database.as_steps()) returns again
+    and has_same_records(again.tables, database.tables)
+}
+
+// The log is replayed as one transaction. That gives what its commits gave one at a time.
+pub proof fn commits_replay_as_one(earlier: List<Step>, later: List<Step>, both: List<Step>) {
+  require both == earlier + later
+  claim if Database().transact(earlier) returns first and first.transact(later) returns second {
+    Database().transact(both) returns replayed and has_same_records(replayed.tables, second.tables)
+  }
+
+  meaning.runs_in_order(no_records(), earlier, later)
+}
+
+spec fn has_same_records(a: Tables, b: Tables) -> Bool {
+  every id: Id {
+    a.panels.get(id)?.name == b.panels.get(id)?.name
+      and a.circuits.get(id) == b.circuits.get(id)
+      and a.outlets.get(id) == b.outlets.get(id)
+  }
 }

@@ -97,3 +97,10 @@ pub proof fn records_decide_soundness(records: Records, a: Tables, b: Tables) {
   require records.are_in(a), records.are_in(b)
   claim is_sound(a) == is_sound(b)
 }
+
+// Two runs of steps mean what one run of them all does.
+pub proof fn runs_in_order(start: Records, earlier: [Step], later: [Step]) {
+  claim identical(start.after(earlier + later), start.after(earlier).after(later))
+  claim start.allow_all(earlier + later)
+    == (start.allow_all(earlier) and start.after(earlier).allow_all(later))
+}
