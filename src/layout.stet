@@ -34,6 +34,10 @@ pub fn Head.extended(self, added: [u8]) -> Head {
   Head { ..self, log_size: @log_size + added.size, log_checksum: crc.crc64(@log_checksum, added) }
 }
 
+pub spec fn Head.has_log_of(self, other: Head) -> Bool {
+  self == Head { ..other, commits: @commits }
+}
+
 pub fn encode_steps(steps: [Step]) -> List<u8> {
   var out = List<u8>()
   for step in steps { bytes.encode_to(step, edit out) }

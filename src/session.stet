@@ -54,6 +54,10 @@ fn Script.next_line(edit self) -> List<u8>? fails SessionError {
 fn commit(take current: Store, transaction: Transaction, line: Int) -> Store {
   // A commit is acknowledged only once the store has made it durable.
   claim before io.write_stdout(_) { Store.commit returned _ }
+  claim before Store.commit(_, steps) { steps == transaction.steps }
+  claim before io.write_stdout(text) {
+    any Store.commit returned next { text == "committed {next.head.commits}\n".bytes }
+  }
 
   next = current.commit(transaction.steps) catch Refusal(refusal) {
     fail SessionError.refused(line, report.reasons(refusal, transaction.step_lines))

@@ -10,6 +10,7 @@ import file_trees
 import io
 import ./database { Database }
 import ./layout { Head }
+import ./meaning { no_records }
 import ./steps { Step }
 
 pub type StoreError =
@@ -41,6 +42,12 @@ pub fn create(folder: Path) fails StoreError | io.Error {
 // Reads and checks all that's committed. It writes nothing.
 pub fn open(folder: Path) -> Store fails StoreError | io.Error {
   claim never uses files except [files.read, lock, io.sync_parent]
+  claim before read_head(_) { lock(folder) returned _ }
+  claim if succeeds {
+    read_head(folder) returned result.head and any load(from, head) returned loaded {
+      from == folder and head == result.head and identical(loaded.database, result.database)
+    }
+  }
 
   _lock = lock(folder, is_shared: true)
   load(folder, read_head(folder))
@@ -65,6 +72,44 @@ pub fn Store.commit(take self, steps: [Step]) -> Store {
   claim before save_head(_, _) { append returned _ or rewrite returned _ }
   claim if succeeds { save_head returned _ }
   claim before remove_unused_logs(_, _) { save_head returned _ }
+
+  // It builds on the head that's in the file once it has the store to itself. What it remembers is
+  // used only if that's the very same head.
+  claim before read_head(from) { from == @folder and lock(@folder, false) returned _ }
+  claim before append(_, head, _, _) { last read_head returned latest and head == latest }
+  claim before rewrite(_, head, _) { last read_head returned latest and head == latest }
+  claim if succeeds {
+    last read_head returned latest
+      and last Database.transact(base, _) returned _
+      and if latest == old @head {
+        identical(base, old @database)
+      } else {
+        any load(_, head) returned loaded { head == latest and identical(base, loaded.database) }
+      }
+  }
+
+  // It adds just this transaction's steps, or else writes the records that those ended with.
+  claim before append(_, _, added, _) { added == steps }
+  claim before rewrite(_, _, records) {
+    last Database.transact(_, steps) returned next
+      and no_records().allow_all(records)
+      and no_records().after(records).are_in(next.tables)
+  }
+
+  // The new head is that of what was written, and has the next number.
+  claim before save_head(_, saved) {
+    last read_head returned latest
+      and saved.commits == latest.commits + 1
+      and ((any append returned outcome { saved.has_log_of(outcome.0) })
+        or (last rewrite returned written and saved.has_log_of(written)))
+  }
+
+  claim before remove_unused_logs(_, kept) { save_head(_, kept) returned _ }
+  claim if succeeds {
+    save_head(old @folder, result.head) returned _
+      and last Database.transact(_, steps) returned next
+      and identical(result.database, next)
+  }
 
   _lock = lock(@folder, is_shared: false)
   latest = read_head(@folder)
@@ -132,6 +177,12 @@ fn save_head(folder: Path, head: Head) fails StoreError {
 
 // Replays the log as one transaction, so that what's read meets the same checks as a commit.
 fn load(folder: Path, head: Head) -> Store fails StoreError | io.Error {
+  claim if succeeds { result.folder == folder and result.head == head }
+  claim if succeeds {
+    last read_log(folder, head) returned steps
+      and no_records().after(steps).are_in(result.database.tables)
+  }
+
   // Whoever renamed this head may have been killed before syncing its name. A commit that has been
   // shown to someone mustn't vanish in a power cut.
   io.sync_parent(head_path(folder))
