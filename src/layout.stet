@@ -38,7 +38,11 @@ pub spec fn Head.has_log_of(self, other: Head) -> Bool {
   self == Head { ..other, commits: @commits }
 }
 
+spec fn written_steps(steps: [Step]) -> [u8] { steps.flat_map(step => bytes.written(step)) }
+
 pub fn encode_steps(steps: [Step]) -> List<u8> {
+  claim result == written_steps(steps)
+
   var out = List<u8>()
   for step in steps { bytes.encode_to(step, edit out) }
   out
@@ -46,9 +50,35 @@ pub fn encode_steps(steps: [Step]) -> List<u8> {
 
 // Returns none if the bytes aren't a whole number of steps.
 pub fn decode_steps(saved: [u8]) -> List<Step>? {
+  claim every all: List<Step> {
+    if saved == written_steps(all) { result == all }
+  }
+
   var steps = List<Step>(), at = 0
-  while at < saved.size { steps.push(try bytes.try_decode_at<Step>(saved, edit at)) }
+  while at < saved.size {
+    invariant every all: List<Step> {
+      if saved == written_steps(all) {
+        steps.size <= all.size and steps == all[..steps.size] and at == written_steps(steps).size
+      }
+    }
+
+    steps.push(try bytes.try_decode_at<Step>(saved, edit at))
+  }
+
   steps
+}
+
+pub proof fn head_reads_back(head: Head) { claim decode_head(head.encode()) == head }
+
+// Once more steps are added to a log, it has them all, and the head is that of the whole log.
+pub proof fn extended_log_reads_back(earlier: List<Step>, later: List<Step>, log: List<u8>) {
+  require log == encode_steps(earlier) + encode_steps(later)
+  claim every both: List<Step> {
+    if both == earlier + later { decode_steps(log) == both }
+  }
+
+  claim Head {}.extended(encode_steps(earlier)).extended(encode_steps(later))
+    == Head {}.extended(log)
 }
 
 test "a head reads back" (head: Head) { expect decode_head(head.encode()) == head }

@@ -6,6 +6,7 @@
 //
 // Once the log is mostly history, a commit writes the records to a new log instead, and the same
 // rename switches to that.
+import crc
 import file_trees
 import io
 import ./database { Database }
@@ -155,13 +156,27 @@ fn lock(folder: Path, is_shared: Bool) -> io.Lock fails StoreError | io.Error {
 
 fn head_path(folder: Path) -> Path { "{folder}/head" }
 fn log_name(generation: Int) -> Text { "log.{generation}" }
-fn log_path(folder: Path, head: Head) -> Path { "{folder}/{log_name(head.generation)}" }
+fn numbered_log(folder: Path, generation: Int) -> Path { "{folder}/{log_name(generation)}" }
+fn log_path(folder: Path, head: Head) -> Path { numbered_log(folder, head.generation) }
+
+// The path is that of one of this store's logs, but not the one that the head refers to.
+spec fn is_other_log(path: Path, folder: Path, head: Head) -> Bool {
+  any other: Int {
+    other != head.generation and path == numbered_log(folder, other)
+  }
+}
 
 fn log_damage(head: Head, problem: Str) -> StoreError {
   :damaged("{log_name(head.generation)} {problem}")
 }
 
 fn read_head(folder: Path) -> Head fails StoreError | io.Error {
+  claim if succeeds {
+    any io.read(path, _) returned saved {
+      path == head_path(folder) and layout.decode_head(saved) == result
+    }
+  }
+
   saved = io.read(head_path(folder)) catch io.Error { reason: :missing, .. } {
     fail StoreError.no_store
   }
@@ -171,6 +186,7 @@ fn read_head(folder: Path) -> Head fails StoreError | io.Error {
 
 fn save_head(folder: Path, head: Head) fails StoreError {
   claim if succeeds { io.save(_, _, true) returned _ }
+  claim before io.save(path, saved, _) { path == head_path(folder) and saved == head.encode() }
 
   io.save(head_path(folder), head.encode()) catch e { fail StoreError.in_doubt(e) }
 }
@@ -193,11 +209,18 @@ fn load(folder: Path, head: Head) -> Store fails StoreError | io.Error {
 }
 
 fn read_log(folder: Path, head: Head) -> List<Step> fails StoreError | io.Error {
+  claim if succeeds {
+    last read_committed(folder, head) returned saved and layout.decode_steps(saved) == result
+  }
+
   layout.decode_steps(read_committed(folder, head)) else fail log_damage(head, "can't be decoded")
 }
 
 // Returns the committed part of the log, and fails unless that matches the head.
 fn read_committed(folder: Path, head: Head) -> List<u8> fails StoreError | io.Error {
+  claim if succeeds { result.size == head.log_size }
+  claim if succeeds and head.log_size > 0 { crc.crc64(0, result) == head.log_checksum }
+
   if head.log_size == 0 { return [] }  // The first commit makes the file.
 
   log = io.open(log_path(folder, head)) catch io.Error { reason: :missing, .. } {
@@ -223,7 +246,24 @@ fn append(
   steps: [Step],
   take bookmark: io.Bookmark?,
 ) -> (Head, io.Bookmark?) fails StoreError | io.Error {
-  claim if succeeds { io.Appender.sync returned _ }
+  claim if succeeds { result.0 == head.extended(layout.encode_steps(steps)) }
+
+  // What's synced is the committed bytes, untouched, and then these steps.
+  claim before io.Appender.cut_to(_, size) { size == head.log_size }
+  claim before io.Appender.add(log, _) { log.size == head.log_size }
+  claim if succeeds {
+    any io.Appender.sync(log) returned _ {
+      log.file.name == log_path(folder, head).display()
+        and log.added == layout.encode_steps(steps)
+        and log.synced_size == result.0.log_size
+    }
+  }
+
+  // The log isn't touched until its checksum has been checked, or its size and times have.
+  claim before io.Appender.cut_to(log, _) {
+    read_committed(folder, head) returned _
+      or (log.change is :same and head.log_size > always_checked_size)
+  }
 
   // The log may have been damaged since it was loaded, and then these steps could never be read.
   path = log_path(folder, head)
@@ -247,6 +287,21 @@ fn rewrite(folder: Path, head: Head, steps: [Step]) -> Head fails StoreError | i
     io.stage(_, _, _, true) returned _ and io.sync_parent returned _
   }
 
+  claim if succeeds {
+    any io.stage(_, contents, at, _) returned _ {
+      contents == layout.encode_steps(steps)
+        and at == log_path(folder, result)
+        and result.log_size == contents.size
+        and result.log_checksum == crc.crc64(0, contents)
+    }
+  }
+
+  // The log in use is sound, and stays as it is until the head has moved on.
+  claim before io.stage(_, _, _, _) { read_committed(folder, head) returned _ }
+  claim before io.stage(_, _, at, _) { is_other_log(at, folder, head) }
+  claim before io.remove(path, _) { is_other_log(path, folder, head) }
+  claim before io.sync_parent(path) { io.stage(at: path) returned _ }
+
   _ = read_committed(folder, head)  // A damaged log is reported, and not replaced.
 
   contents = layout.encode_steps(steps)
@@ -261,10 +316,12 @@ fn rewrite(folder: Path, head: Head, steps: [Step]) -> Head fails StoreError | i
 // A crash can leave the log from before a rewrite, or the new one from a rewrite that didn't
 // finish.
 fn remove_unused_logs(folder: Path, head: Head) fails io.Error {
+  claim before io.remove(path, _) { is_other_log(path, folder, head) }
+
   for name in io.list_names(folder) {
     generation = name.trim_prefix("log.").parse_digits(10) else continue
     if generation != head.generation and name == log_name(generation) {
-      io.remove("{folder}/{name}")
+      io.remove(numbered_log(folder, generation))
     }
   }
 }
