@@ -4,7 +4,7 @@ import unicode
 import ./database { Database, Faults, Refusal }
 import ./index { Id }
 import ./steps { Target }
-import ./tables { Panel, Tables }
+import ./tables { Panel, Slot, Tables }
 
 // Returns every panel's schedule, in order of name.
 pub fn schedules(database: Database) -> Text {
@@ -49,45 +49,87 @@ pub fn totals(database: Database) -> Text {
 
 // Returns a line for each fault. `step_lines` has the line number of each of the steps.
 pub fn reasons(refusal: Refusal, step_lines: [Int]) -> List<Text> {
+  claim if refusal is :faults(faults) { result == fault_lines(faults) }
+
   match refusal {
     :id_taken(at, target) => ["{title(target)} already exists (line {step_lines[at]})"]
     :id_unknown(at, target) => ["{title(target)} doesn't exist (line {step_lines[at]})"]
-    :faults(faults) => clashes(faults) + dangling_references(faults)
+    :faults(faults) => fault_lines(faults)
   }
 }
 
 fn title(target: Target) -> Text { "{target.kind.name} {shlex.quote(target.id)}" }
 
-fn clashes(faults: Faults) -> List<Text> {
+fn fault_lines(faults: Faults) -> List<Text> {
+  // Every clash and every dangling reference has its line, and there are no other lines.
+  claim every _, ids in panel_clashes(faults) { result.has(panel_clash_line(faults.tables, ids)) }
+  claim every slot, ids in circuit_clashes(faults) { result.has(circuit_clash_line(slot, ids)) }
+  claim every id in faults.dangling_circuits {
+    result.has(dangling_circuit_line(faults.tables, id))
+  }
+
+  claim every id in faults.dangling_outlets { result.has(dangling_outlet_line(faults.tables, id)) }
+  claim result.size
+    == panel_clashes(faults).size
+      + circuit_clashes(faults).size
+      + faults.dangling_circuits.size
+      + faults.dangling_outlets.size
+
   tables = faults.tables
-  var lines = List<Text>()
-  for _, ids in in_order(faults.clashing_panels).group_by(id => copy tables.panels[id].name_key) {
-    lines.push("panels {listed(ids)} share the name {shlex.quote(tables.panels[ids[0]].name)}")
-  }
-
-  for slot, ids in in_order(faults.clashing_circuits)
-      .group_by(id => copy tables.circuits[id].slot) {
-    panel = shlex.quote(slot.panel)
-    lines.push("circuits {listed(ids)} share position {slot.position} in panel {panel}")
-  }
-
-  lines
+  panel_clashes(faults).map((_, ids) => panel_clash_line(tables, ids))
+    + circuit_clashes(faults).map((slot, ids) => circuit_clash_line(slot, ids))
+    + in_order(faults.dangling_circuits).map(id => dangling_circuit_line(tables, id))
+    + in_order(faults.dangling_outlets).map(id => dangling_outlet_line(tables, id))
 }
 
-fn dangling_references(faults: Faults) -> List<Text> {
-  circuits = in_order(faults.dangling_circuits).map(id => {
-    panel = shlex.quote(faults.tables.circuits[id].slot.panel)
-    "circuit {shlex.quote(id)} refers to panel {panel}, which doesn't exist"
-  })
+fn panel_clashes(faults: Faults) -> Map<Text, List<Id>> {
+  // Each panel that's at fault is listed under its own name, and no other panel is listed.
+  claim if faults.is_exact() {
+    every key: Text, id: Id {
+      (result.get(key) is some(ids) and ids.has(id))
+        == (faults.clashing_panels.has(id) and faults.tables.panels[id].name_key == key)
+    }
+  }
 
-  outlets = in_order(faults.dangling_outlets).map(id => {
-    circuit = shlex.quote(faults.tables.outlets[id].circuit)
-    "outlet {shlex.quote(id)} refers to circuit {circuit}, which doesn't exist"
-  })
-
-  circuits + outlets
+  in_order(faults.clashing_panels).group_by(id => name_key_of(faults.tables, id))
 }
 
-fn in_order(ids: Set<Id>) -> List<Id> { ids.keys().sorted() }
+fn name_key_of(tables: Tables, id: Id) -> Text { tables.panels[id].name_key }
+
+fn circuit_clashes(faults: Faults) -> Map<Slot, List<Id>> {
+  // Each circuit that's at fault is listed under its own slot, and no other circuit is listed.
+  claim if faults.is_exact() {
+    every slot: Slot, id: Id {
+      (result.get(slot) is some(ids) and ids.has(id))
+        == (faults.clashing_circuits.has(id) and faults.tables.circuits[id].slot == slot)
+    }
+  }
+
+  in_order(faults.clashing_circuits).group_by(id => copy faults.tables.circuits[id].slot)
+}
+
+fn panel_clash_line(tables: Tables, ids: [Id]) -> Text {
+  "panels {listed(ids)} share the name {shlex.quote(tables.panels[ids[0]].name)}"
+}
+
+fn circuit_clash_line(slot: Slot, ids: [Id]) -> Text {
+  "circuits {listed(ids)} share position {slot.position} in panel {shlex.quote(slot.panel)}"
+}
+
+fn dangling_circuit_line(tables: Tables, id: Id) -> Text {
+  panel = shlex.quote(tables.circuits[id].slot.panel)
+  "circuit {shlex.quote(id)} refers to panel {panel}, which doesn't exist"
+}
+
+fn dangling_outlet_line(tables: Tables, id: Id) -> Text {
+  circuit = shlex.quote(tables.outlets[id].circuit)
+  "outlet {shlex.quote(id)} refers to circuit {circuit}, which doesn't exist"
+}
+
+fn in_order(ids: Set<Id>) -> List<Id> {
+  claim result.size == ids.size and every id: Id { result.has(id) == ids.has(id) }
+
+  ids.keys().sorted()
+}
 
 fn listed(ids: [Id]) -> Text { ids.map(id => shlex.quote(id)).join(", ") }
