@@ -1,4 +1,5 @@
 // These tests run the real main on a simulated machine.
+import codec
 import server/scenarios {
   CommandResult, becomes_true, read_file_bytes, run_command, start_command, write_file,
 }
@@ -160,6 +161,39 @@ test "an open session doesn't acknowledge a commit to a log that's been damaged"
     expect typist.wait_for_exit(5s) == 3 and typist.stdout() == "committed 2\n"
     expect typist.stderr() == "panels: the store is damaged: log.0 has the wrong checksum\n"
     expect read_file_bytes("db/log.0") == log
+  })
+}
+
+// The files that the first version of the program wrote for two commits, which have every kind of
+// step. Every other test reads what the same code wrote, and so wouldn't see the format change.
+const first_version_head = """
+  843604441e463265de000218a11f0722716748e827a01bacf7393bcca94b
+  """
+
+const first_version_log = """
+  c211e54170434f6c64c211e5417144476f6e65c2505a416382e4376ae182bb8045dd41710140c2505a416482e4376ae1
+  82bb8045dd41700240c2b05e416f8279bc6ae1416440c2b05e41728279bc6ae1416340c226c7417045436166c3a9c2d8
+  fd416382bb8045dd4170192c01c2a3cb416f4163c261a64163444f76656ec2d4e0416f4552616e6765c28823c08d9241
+  72c28823c079bc4164c28823c0bb804171
+  """
+
+fn from_hex(lines: Str) -> List<u8> {
+  codec.from_hex(lines.replace("\n", "")) else panic("that isn't hex")
+}
+
+test "a store from the first version can be read and added to" with scenarios {
+  scenarios.run(main, autostart: false, () => {
+    write_file("db/head", from_hex(first_version_head))
+    write_file("db/log.0", from_hex(first_version_log))
+    expect run_command("show db").stdout == """
+      Café (panel p)
+      Position  Circuit  Outlet  Label
+           300  c                Oven
+                         o       Range
+
+      """
+    expect run_script("add outlet r c\ncommit").stdout == "committed 3\n"
+    expect run_command("check db").stdout == "ok at commit 3: 1 panel, 1 circuit, 2 outlets\n"
   })
 }
 

@@ -190,3 +190,10 @@ test "a long log that nobody else has touched isn't read again at each commit" {
   _ = open("db")
   expect Disk.read_at.calls.size > before
 }
+
+test "a log that doesn't hold whole steps is refused, even with the right checksum" {
+  store = store_with_panel()
+  Fs.files["db/log.0"].truncate(store.head.log_size - 1)
+  save_head("db", Head { commits: 1 }.extended(io.read("db/log.0")))
+  expect open("db") fails :damaged("log.0 can't be decoded")
+}
