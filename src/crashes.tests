@@ -142,3 +142,16 @@ test "of three people who want one position, just one gets it" with scenarios {
     expect run_command("check db").stdout == "ok at commit 2: 2 panels, 4 circuits, 3 outlets\n"
   })
 }
+
+test "of three people who make one store, just one does, and no commit is lost" with scenarios {
+  scenarios.run(main.main, autostart: false, () => {
+    codes = simulate(only: [], () => tasks.map_index(3, i => {
+      made = run_command("init db")
+      expect run_command("run db", input: "add panel p{i} name{i}\ncommit").exit_code == 0
+      made.exit_code
+    }))
+
+    expect codes.sorted() == [0, 3, 3]
+    expect run_command("check db").stdout == "ok at commit 3: 3 panels, 0 circuits, 0 outlets\n"
+  })
+}
