@@ -22,6 +22,9 @@ const exit_unacknowledged: u8 = 4
 
 type CommandError = no_panel(Text) | output_lost(io.Error)
 
+// The claims about a store's files are on these functions, so no command may go around them.
+claim never uses files except [files.read, store.create, store.open, store.Store.commit]
+
 fn main() -> u8 {
   command = cli.read<Command>("panels") catch e { return cli.report(e) }
   perform(command) catch e {

@@ -185,6 +185,7 @@ fn read_head(folder: Path) -> Head fails StoreError | io.Error {
 }
 
 fn save_head(folder: Path, head: Head) fails StoreError {
+  claim never uses files except [io.save]
   claim if succeeds { io.save(_, _, true) returned _ }
   claim before io.save(path, saved, _) { path == head_path(folder) and saved == head.encode() }
 
@@ -239,6 +240,12 @@ fn read_committed(folder: Path, head: Head) -> List<u8> fails StoreError | io.Er
 // log up to this size is checked at every commit, whatever they say.
 const always_checked_size = 65_536
 
+spec fn is_log_checked(folder: Path, head: Head) -> Bool {
+  read_committed(folder, head) returned _
+    or (head.log_size > always_checked_size
+      and any io.open_appender returned log { log.change is :same })
+}
+
 // Makes the steps durable, and returns a head that includes them.
 fn append(
   folder: Path,
@@ -246,6 +253,15 @@ fn append(
   steps: [Step],
   take bookmark: io.Bookmark?,
 ) -> (Head, io.Bookmark?) fails StoreError | io.Error {
+  claim never uses files except [
+    files.read,
+    io.open_appender,
+    io.Appender.cut_to,
+    io.Appender.add,
+    io.Appender.sync,
+    io.Appender.into_bookmark,
+  ]
+
   claim if succeeds { result.0 == head.extended(layout.encode_steps(steps)) }
 
   // What's synced is the committed bytes, untouched, and then these steps.
@@ -260,10 +276,8 @@ fn append(
   }
 
   // The log isn't touched until its checksum has been checked, or its size and times have.
-  claim before io.Appender.cut_to(log, _) {
-    read_committed(folder, head) returned _
-      or (log.change is :same and head.log_size > always_checked_size)
-  }
+  claim before io.Appender.cut_to(_, _) { is_log_checked(folder, head) }
+  claim before io.Appender.add(_, _) { is_log_checked(folder, head) }
 
   // The log may have been damaged since it was loaded, and then these steps could never be read.
   path = log_path(folder, head)
@@ -283,6 +297,7 @@ fn append(
 
 // Makes the steps durable as the whole of a new log, and returns a head that refers to it.
 fn rewrite(folder: Path, head: Head, steps: [Step]) -> Head fails StoreError | io.Error {
+  claim never uses files except [files.read, io.remove, io.stage, io.sync_parent]
   claim if succeeds {
     io.stage(_, _, _, true) returned _ and io.sync_parent returned _
   }
@@ -316,6 +331,7 @@ fn rewrite(folder: Path, head: Head, steps: [Step]) -> Head fails StoreError | i
 // A crash can leave the log from before a rewrite, or the new one from a rewrite that didn't
 // finish.
 fn remove_unused_logs(folder: Path, head: Head) fails io.Error {
+  claim never uses files except [files.read, io.remove]
   claim before io.remove(path, _) { is_other_log(path, folder, head) }
 
   for name in io.list_names(folder) {
