@@ -11,6 +11,9 @@
   out of a panel before you delete the panel. Adding the panel again doesn't bring anything back.
 - **What is a position?** A whole number from 1 up, and a circuit has just one. The spec doesn't
   mention two-pole or tandem breakers, or a panel's size.
+- **How hard should an open session look for damage?** To be sure, it would have to read the whole
+  log at every commit. Here it does that only for a short log, and otherwise when the file's size or
+  times have changed. README.md says what that can miss.
 
 ## Rules that must always hold
 1. No two panels have the same name, and no two circuits have the same position in one panel.
@@ -27,6 +30,7 @@
 - An id or a panel's name can't be blank, and no word may have a control character in it.
 - A transaction that's refused over an id names only the first such step.
 - A `commit` with no steps is acknowledged, and takes a number like any other.
+- A session that finds its log damaged stops, even though it still has the records in memory.
 - Panels are printed in order of name, circuits of position, and outlets of id, compared as text.
 - If one panel's name is another's id, `show` prints the one with that name.
 - A commit removes any file in the store that's named `log.N` and isn't the log in use.
