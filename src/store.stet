@@ -40,10 +40,10 @@ pub fn create(folder: Path) fails StoreError | io.Error {
   save_head(folder, Head {})
 }
 
-// Reads and checks all that's committed. It writes nothing.
+// Reads and checks all that's committed.
 pub fn open(folder: Path) -> Store fails StoreError | io.Error {
-  claim never uses files except [files.read, lock, io.sync_parent]
-  claim before read_head(_) { lock(folder) returned _ }
+  // It writes nothing and locks nothing, so no number of readers can keep a commit waiting.
+  claim never uses files except [files.read, io.sync_parent]
   claim if succeeds {
     read_head(folder) returned result.head and any load(from, head) returned loaded {
       from == folder and head == result.head and identical(loaded.database, result.database)
