@@ -6,6 +6,9 @@
 //
 // Once the log is mostly history, a commit writes the records to a new log instead, and the same
 // rename switches to that.
+//
+// Commits take turns under a lock. A reader needs none, since the bytes that a head refers to stay
+// as they are until their whole log is removed.
 import crc
 import file_trees
 import io
@@ -50,8 +53,14 @@ pub fn open(folder: Path) -> Store fails StoreError | io.Error {
     }
   }
 
-  _lock = lock(folder, is_shared: true)
-  load(folder, read_head(folder))
+  loop {
+    head = read_head(folder)
+    return load(folder, head) catch StoreError(problem) {
+      // If a commit has moved to a new log meanwhile, it has removed this one.
+      if read_head(folder).generation == head.generation { fail problem }
+      continue
+    }
+  }
 }
 
 // Runs a transaction on the latest commit, and returns once it's durable.
@@ -76,7 +85,7 @@ pub fn Store.commit(take self, steps: [Step]) -> Store {
 
   // It builds on the head that's in the file once it has the store to itself. What it remembers is
   // used only if that's the very same head.
-  claim before read_head(from) { from == @folder and lock(@folder, false) returned _ }
+  claim before read_head(from) { from == @folder and lock(@folder) returned _ }
   claim before append(_, head, _, _) { last read_head returned latest and head == latest }
   claim before rewrite(_, head, _) { last read_head returned latest and head == latest }
   claim if succeeds {
@@ -112,7 +121,7 @@ pub fn Store.commit(take self, steps: [Step]) -> Store {
       and identical(result.database, next)
   }
 
-  _lock = lock(@folder, is_shared: false)
+  _lock = lock(@folder)
   latest = read_head(@folder)
   Store { folder, head, database, logged_steps, bookmark } = if latest == @head {
     take self
@@ -148,10 +157,10 @@ fn is_mostly_history(logged_steps: Int, records: Int) -> Bool {
   logged_steps > 2 * records + spare_steps
 }
 
-fn lock(folder: Path, is_shared: Bool) -> io.Lock fails StoreError | io.Error {
-  io.lock("{folder}/", shared: is_shared) catch io.Error { reason: :missing, .. } {
-    fail StoreError.no_store
-  }
+fn lock(folder: Path) -> io.Lock fails StoreError | io.Error {
+  claim if succeeds { io.lock(shared: false) returned _ }
+
+  io.lock("{folder}/") catch io.Error { reason: :missing, .. } { fail StoreError.no_store }
 }
 
 fn head_path(folder: Path) -> Path { "{folder}/head" }
@@ -200,11 +209,12 @@ fn load(folder: Path, head: Head) -> Store fails StoreError | io.Error {
       and no_records().after(steps).are_in(result.database.tables)
   }
 
-  // Whoever renamed this head may have been killed before syncing its name. A commit that has been
-  // shown to someone mustn't vanish in a power cut.
-  io.sync_parent(head_path(folder))
+  // Whoever renamed this head may not have synced its name yet, or may have been killed first. A
+  // commit that has been shown to someone mustn't vanish in a power cut.
+  claim if succeeds { io.sync_parent(head_path(folder)) returned _ }
 
-  steps = read_log(folder, head)
+  steps = read_log(folder, head)  // This comes first, to open the log before a rewrite removes it.
+  io.sync_parent(head_path(folder))
   database = Database().transact(steps) catch _ { fail log_damage(head, "breaks a constraint") }
   Store { folder, head, database, logged_steps: steps.size, bookmark: none }
 }
