@@ -1,3 +1,4 @@
+import file_details
 import system { FakeDisk }
 import tasks
 import ./tables { Circuit, Outlet, Slot }
@@ -196,4 +197,18 @@ test "a log that doesn't hold whole steps is refused, even with the right checks
   Fs.files["db/log.0"].truncate(store.head.log_size - 1)
   save_head("db", Head { commits: 1 }.extended(io.read("db/log.0")))
   expect open("db") fails :damaged("log.0 can't be decoded")
+}
+
+// Makes a snapshot as `cp -al` does.
+fn link_files(from: Path, to: Path) {
+  io.make_folders(to)
+  for name in io.list_names(from) { file_details.make_hard_link("{from}/{name}", "{to}/{name}") }
+}
+
+test "a commit to a copy that's made of hard links leaves the original's commits alone" {
+  store = store_with_panel()
+  link_files("db", "snapshot")
+  _ = store.commit(add_panel("b"))
+  _ = open("snapshot").commit(add_panel("z"))
+  expect panel_ids(open("db")) == ["a", "b"] and panel_ids(open("snapshot")) == ["a", "z"]
 }
