@@ -212,3 +212,48 @@ test "a commit to a copy that's made of hard links leaves the original's commits
   _ = open("snapshot").commit(add_panel("z"))
   expect panel_ids(open("db")) == ["a", "b"] and panel_ids(open("snapshot")) == ["a", "z"]
 }
+
+fn copy_files(from: Path, to: Path) {
+  io.make_folders(to)
+  for name in io.list_names(from) { io.copy_file("{from}/{name}", "{to}/{name}") }
+}
+
+// Something that's done to one of three stores. Padding makes a commit rewrite the log.
+type StoreNumber = Int where 0 <= it < 3
+
+type Event =
+  | commit(to: StoreNumber, is_padded: Bool)
+  | replace(from: StoreNumber, to: StoreNumber, is_linked: Bool)
+
+type Events = List<Event> where it.size <= 12
+
+fn numbered_store(number: Int) -> Path { "stores/{number}" }
+
+test "however stores are copied, a commit changes just the one that it's made to" (events: Events) {
+  var sessions = List<Store>(), expected = List.filled(3, List<Text>())
+  for number in 0..3 {
+    create(numbered_store(number))
+    sessions.push(open(numbered_store(number)))
+  }
+
+  for index, event in events {
+    match event {
+      :commit(to, is_padded) => {
+        id = "p{index.zero_pad(2)}"
+        padding = List.filled(if is_padded { 60 } else { 0 }, Step.rename_panel(id, id))
+        sessions.insert(to, sessions.remove(to).commit(add_panel(id) + padding))
+        expected[to].push(id)
+      }
+      :replace(from, to, is_linked) => if from != to {
+        (source, target) = (numbered_store(from), numbered_store(to))
+        io.remove_tree(target)
+        if is_linked { link_files(source, target) } else { copy_files(source, target) }
+        expected[to] = expected[from]
+      }
+    }
+
+    for number in 0..3 {
+      expect panel_ids(open(numbered_store(number))) == expected[number]
+    }
+  }
+}
