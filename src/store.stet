@@ -10,6 +10,7 @@
 // Commits take turns under a lock. A reader needs none, since the bytes that a head refers to stay
 // as they are until their whole log is removed.
 import crc
+import file_details
 import file_trees
 import io
 import ./database { Database }
@@ -130,7 +131,8 @@ pub fn Store.commit(take self, steps: [Step]) -> Store {
   }
 
   next = database.transact(steps)
-  should_rewrite = is_mostly_history(logged_steps + steps.size, next.record_count())
+  should_rewrite =
+    is_mostly_history(logged_steps + steps.size, next.record_count()) or is_log_shared(folder, head)
   step_count = if should_rewrite { next.record_count() } else { logged_steps + steps.size }
   (written, new_bookmark) = if should_rewrite {
     (rewrite(folder, head, next.as_steps()), none)
@@ -155,6 +157,12 @@ const spare_steps = 32
 // A rewrite at least halves the log, so its cost is spread over the steps that led to it.
 fn is_mostly_history(logged_steps: Int, records: Int) -> Bool {
   logged_steps > 2 * records + spare_steps
+}
+
+// A copy of the store that's made of hard links has this same file as its log. What follows our
+// committed bytes may then be that store's commits, so the file can't be cut or added to.
+fn is_log_shared(folder: Path, head: Head) -> Bool fails io.Error {
+  file_details.metadata(log_path(folder, head), follow: true) is some(log) and log.links > 1
 }
 
 fn lock(folder: Path) -> io.Lock fails StoreError | io.Error {
