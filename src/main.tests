@@ -206,3 +206,10 @@ test "mistakes in a command line" with scenarios {
     expect run_command("").exit_code == 2
   })
 }
+
+test "a statement after a bare carriage return isn't taken for part of a comment" with scenarios {
+  with_house(() => {
+    expect run_script("# The barn is gone.\rdelete panel barn\ncommit\n").exit_code == 2
+    expect run_command("check db").stdout == house_totals
+  })
+}
