@@ -44,3 +44,20 @@ test "a malformed statement is shown the forms of its verb" {
     == "expected move circuit ID PANEL POSITION, or move outlet ID CIRCUIT"
   expect SyntaxError.bad_form("mvoe").message().starts_with("expected add panel ID NAME, or ")
 }
+
+table Line | text: Str {
+  blank    | ""
+  comment  | "# A note"
+  outlet   | "add outlet o c"
+  half     | "delete panel"
+  commit   | "commit"
+}
+
+// An editor shows these as several lines, but they reach `parse` as one.
+test "lines that bare carriage returns divide are refused, or else mean what they would apart" (
+  lines: List<Line>,
+) {
+  together = parse(lines.map(line => line.text).join("\r")) catch _ { return }
+  apart = lines.filter_map(line => parse(line.text))
+  expect apart == if together is some(statement) { [statement] } else { [] }
+}
