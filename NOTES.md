@@ -28,6 +28,7 @@
 ## Other rules
 - Ids are compared exactly. A panel, a circuit and an outlet may all have the same id.
 - An id or a panel's name can't be blank, and no word may have a control character in it.
+- A script's lines end with LF or CR LF. A CR in the middle of a line is an error, even in a comment.
 - A transaction that's refused over an id names only the first such step.
 - A `commit` with no steps is acknowledged, and takes a number like any other.
 - A session that finds its log damaged stops, even though it still has the records in memory.

@@ -211,5 +211,8 @@ test "a statement after a bare carriage return isn't taken for part of a comment
   with_house(() => {
     expect run_script("# The barn is gone.\rdelete panel barn\ncommit\n").exit_code == 2
     expect run_command("check db").stdout == house_totals
+
+    expect run_script("# The barn is gone.\r\ndelete panel barn\r\ncommit\r\n").exit_code == 0
+    expect run_command("check db").stdout == "ok at commit 2: 1 panel, 2 circuits, 2 outlets\n"
   })
 }

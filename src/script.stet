@@ -9,6 +9,7 @@ pub type Statement = step(Step) | commit | rollback
 
 pub type SyntaxError =
   | not_utf8
+  | carriage_return
   | open_quote
   | control_character
   | blank_id
@@ -32,6 +33,7 @@ const forms: List<Text> = [
 pub fn SyntaxError.message(self) -> Text {
   match self {
     :not_utf8 => "the line isn't UTF-8"
+    :carriage_return => "a line has to end with LF or CR LF, and not with CR alone"
     :open_quote => "a quote or an escape isn't finished"
     :control_character => "a word has a control character in it"
     :blank_id => "an id can't be blank"
@@ -48,6 +50,7 @@ pub fn SyntaxError.message(self) -> Text {
 // of a name such as Panel #2 is never dropped.
 pub fn parse(line: [u8]) -> Statement? fails SyntaxError {
   text = line.utf8() else fail SyntaxError.not_utf8
+  if text.trim().has('\r') { fail SyntaxError.carriage_return }
   if text.is_blank() or text.trim_start().starts_with("#") { return none }
 
   words = shlex.split(text) else fail SyntaxError.open_quote

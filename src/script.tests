@@ -25,6 +25,7 @@ test "lines that aren't steps" {
 
 test "malformed lines are refused" {
   expect parse([0xff]) fails :not_utf8
+  expect parse("add outlet o c\rcommit") fails :carriage_return
   expect parse("label outlet o Zoë's") fails :open_quote
   expect parse(each("add panel p 'a\tb'", `add panel p $'a\nb'`)) fails :control_character
   expect parse(each("add panel '' A", "move outlet o ' '")) fails :blank_id
