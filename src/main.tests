@@ -216,3 +216,14 @@ test "a statement after a bare carriage return isn't taken for part of a comment
     expect run_command("check db").stdout == "ok at commit 2: 1 panel, 2 circuits, 2 outlets\n"
   })
 }
+
+test "a store can be named by any path to its folder" with scenarios {
+  with_house(() => {
+    ending = each("/", "/.", "/./", "/./.", "//.")
+    expect run_command("check db{ending}") == CommandResult { stdout: house_totals }
+    expect run_command("show db{ending} house") == CommandResult { stdout: house_schedule }
+    expect run_command("init new{ending}") == CommandResult {}
+    expect run_command("run new{ending} house") == CommandResult { stdout: "committed 1\n" }
+    expect run_command("check new").stdout == house_totals
+  })
+}
