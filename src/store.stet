@@ -36,7 +36,7 @@ pub type Store {
 // Makes an empty store. Its folder has to be empty, since a store replaces and removes files there.
 pub fn create(folder: Path) fails StoreError | io.Error {
   io.make_folders(folder)
-  _lock = io.lock("{folder}/")
+  _lock = lock(folder)
   if not io.list_names(folder).all(name => file_trees.is_unfinished(name)) {
     fail StoreError.not_empty
   }
@@ -166,9 +166,13 @@ fn is_log_shared(folder: Path, head: Head) -> Bool fails io.Error {
 }
 
 fn lock(folder: Path) -> io.Lock fails StoreError | io.Error {
-  claim if succeeds { io.lock(shared: false) returned _ }
+  claim if succeeds { io.Folder.lock(shared: false) returned _ }
 
-  io.lock("{folder}/") catch io.Error { reason: :missing, .. } { fail StoreError.no_store }
+  opened = io.Folder.open_to_edit(folder) catch io.Error { reason: :missing, .. } {
+    fail StoreError.no_store
+  }
+
+  opened.lock()
 }
 
 fn head_path(folder: Path) -> Path { "{folder}/head" }
