@@ -32,7 +32,7 @@
   `panels run data > data/log.2027` loses that output. A commit could spare the numbers that the
   store hasn't reached, but restoring a backup over a store would then leave its newer log behind.
 - **Should an apostrophe be a quote?** It is, as in a shell. So with no quotes around it, the label
-  `Bob's and Sue's` is saved as `Bobs and Sues`. The alternative is to let a quote begin only a word.
+  `Bob's and Sue's` is saved as `Bobs and Sues`. The alternative is to quote only whole words.
 
 ## Rules that must always hold
 1. No two panels have the same name, and no two circuits have the same position in one panel.
@@ -47,7 +47,7 @@
 ## Other rules
 - Ids are compared exactly. A panel, a circuit and an outlet may all have the same id.
 - An id or a panel's name can't be blank, and no word may have a control character in it.
-- A script's lines end with LF or CR LF. A CR in the middle of a line is an error, even in a comment.
+- A script's lines end with LF or CR LF. A CR within a line is an error, even in a comment.
 - A transaction that's refused over an id names only the first such step.
 - A `commit` with no steps is acknowledged, and takes a number like any other.
 - A session that finds its log damaged stops, even though it still has the records in memory.
