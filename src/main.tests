@@ -197,6 +197,49 @@ test "a store from the first version can be read and added to" with scenarios {
   })
 }
 
+// The files that were written for five panels, when names were saved just as they were typed.
+const look_alikes_head = "843604441e463265de0001184e1f0cd3311a400b6b03ff66b02c0d24db41"
+
+const look_alikes_log = """
+  c211e541614a4d61696e20686f757365c211e541624b4d61696e2020686f757365c211e541634d4d61696e20686f7573
+  65e2808bc211e5416443e2808bc211e541654b204f6c64c2a06261726e20
+  """
+
+const look_alikes: List<Text> = [
+  "Main  house (panel b)",
+  "Main house (panel a)",
+  "Main house\u{200b} (panel c)",
+  " Old\u{a0}barn  (panel e)",
+  "\u{200b} (panel d)",
+]
+
+fn with_look_alikes(scene: fn()) {
+  scenarios.run(main, autostart: false, () => {
+    write_file("db/head", from_hex(look_alikes_head))
+    write_file("db/log.0", from_hex(look_alikes_log))
+    scene()
+  })
+}
+
+// The heading of each panel that `show` prints.
+fn shown(words: [Str]) -> List<Text> {
+  lines = run_command("show db {shlex.join(words)}").stdout.lines()
+  lines.filter(line => line.contains("(panel ")).map(line => "{line}")
+}
+
+test "a store whose names look alike keeps them, even when its log is rewritten" with scenarios {
+  with_look_alikes(() => {
+    expect shown([]) == look_alikes
+    expect run_script("add circuit oven b 1\ncommit").stdout == "committed 2\n"
+    expect shown([]) == look_alikes
+
+    expect run_script("label circuit oven Oven\n".repeat(60) + "commit").stdout == "committed 3\n"
+    expect read_file_bytes("db/log.0") is none and shown([]) == look_alikes
+    expect shown(["main  HOUSE"]) == ["Main  house (panel b)"]
+    expect shown(["\u{200b}"]) == ["\u{200b} (panel d)"]
+  })
+}
+
 test "mistakes in a command line" with scenarios {
   with_house(() => {
     expect run_command("init db") == failure(3, "a new store needs an empty folder")
