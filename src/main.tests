@@ -197,6 +197,27 @@ test "a store from the first version can be read and added to" with scenarios {
   })
 }
 
+test "a name that only looks different from another panel's is refused" with scenarios {
+  with_house(() => {
+    expect run_script("rename panel main 'Main house'\ncommit").exit_code == 0
+    name = each("Main  house", "Main\u{a0}house", "Main house\u{200b}", "Main  hou\u{ad}se")
+    message = """
+      line 3: the transaction is refused, and changed nothing:
+        panels barn, main share the name 'Main house'
+      """
+    step = each("# Rename it.\nrename", "delete panel barn\nadd")
+    expect run_script("{step} panel barn '{name}'\ncommit") == failure(1, message)
+  })
+}
+
+test "a name that would print as blank is refused" with scenarios {
+  with_house(() => {
+    name = each("\u{200b}", "\u{200b} \u{2060}", "\u{ad}")
+    expect run_script("{each("add panel shed", "rename panel barn")} \"{name}\"\ncommit")
+      == failure(2, "line 1: a panel's name can't be blank")
+  })
+}
+
 // The files that were written for five panels, when names were saved just as they were typed.
 const look_alikes_head = "843604441e463265de0001184e1f0cd3311a400b6b03ff66b02c0d24db41"
 
