@@ -11,8 +11,24 @@ import ./store
 type Name = a | b | c
 type Key = Int where 1 <= it <= 3
 
+// What's typed around the two words of a name, and between them. These all read the same.
+table Spacing | edge: Str  | gap: Str {
+  plain       | ""         | " "
+  doubled     | " "        | "  "
+  pasted      | ""         | "\u{a0}"
+  hidden      | "\u{200b}" | " \u{ad} "
+}
+
 // A key is a panel's name or a circuit's position. A name may be typed in capitals.
-data Row { kind: Kind, id: Name, parent: Name, key: Key, is_capitals: Bool, is_labeled: Bool }
+data Row {
+  kind: Kind,
+  id: Name,
+  parent: Name,
+  key: Key,
+  is_capitals: Bool,
+  spacing: Spacing,
+  is_labeled: Bool,
+}
 
 type Action = add(Row) | move(Row) | label(Row) | delete(Row) | commit
 
@@ -35,10 +51,15 @@ fn Row.clashes_with(self, other: Row) -> Bool {
 // The words that give a row's name or its place.
 fn Row.place(self) -> Text {
   match @kind {
-    :panel => "{if @is_capitals { "NAME" } else { "name" }}{@key}"
+    :panel => "{if @is_capitals { "NAME" } else { "name" }} {@key}"
     :circuit => "{@parent.name} {@key}"
     :outlet => "{@parent.name}"
   }
+}
+
+fn Row.typed_place(self) -> Text {
+  if @kind != :panel { return @place() }
+  "'{@spacing.edge}{@place().replace(" ", @spacing.gap)}{@spacing.edge}'"
 }
 
 fn Row.title(self) -> Text { "{@kind.name} {@id.name}" }
@@ -63,12 +84,12 @@ fn act(edit rows: List<Row>, action: Action) -> Text? {
     :add(row) => {
       if rows.any(each => each.is_same_record(row)) { return none }
       rows.push(row)
-      "add {row.line()}"
+      "add {row.title()} {row.typed_place()} {row.label()}"
     }
     :move(row) => {
       at = try rows.find_where(each => each.is_same_record(row))
       rows[at] = Row { ..row, is_labeled: rows[at].is_labeled }
-      "{if row.kind == :panel { "rename" } else { "move" }} {row.title()} {row.place()}"
+      "{if row.kind == :panel { "rename" } else { "move" }} {row.title()} {row.typed_place()}"
     }
     :label(row) => {
       if row.kind == :panel { return none }
@@ -107,7 +128,7 @@ fn model_reasons(unsorted: [Row]) -> List<Text> {
       ids = "{row.id.name}, {rivals.map(other => "{other.id.name}").join(", ")}"
       clashes.push(
         if row.kind == :panel {
-          "panels {ids} share the name {row.place()}"
+          "panels {ids} share the name '{row.place()}'"
         } else {
           "circuits {ids} share position {row.key} in panel {row.parent.name}"
         }
@@ -171,6 +192,7 @@ fn first_actions() -> List<Action> {
       parent: :a,
       key: 1,
       is_capitals: true,
+      spacing: :plain,
       is_labeled: true,
     }))
 
@@ -180,6 +202,7 @@ fn first_actions() -> List<Action> {
       parent: :b,
       key: 2,
       is_capitals: false,
+      spacing: :plain,
       is_labeled: false,
     }))
   }

@@ -62,3 +62,67 @@ test "lines that bare carriage returns divide are refused, or else mean what the
   apart = lines.filter_map(line => parse(line.text))
   expect apart == if together is some(statement) { [statement] } else { [] }
 }
+
+// The name that `add panel` and `rename panel` save when they're given this one.
+fn saved_name(typed: Str) -> Text fails SyntaxError {
+  some(:add_panel(_, name)) = step_of("add panel p {shlex.quote(typed)}") else panic("no panel")
+  expect step_of("rename panel p {shlex.quote(typed)}") == :rename_panel("p", name)
+  name
+}
+
+const invisibles = "\u{ad}\u{200b}\u{200c}\u{200d}\u{2060}\u{feff}"
+
+table Mark   | text: Str {
+  letter     | "a"
+  capital    | "É"
+  accent     | "\u{301}"
+  space      | " "
+  no_break   | "\u{a0}"
+  wide       | "\u{3000}"
+  hyphen     | "\u{ad}"
+  zero_width | "\u{200b}"
+}
+
+test "a name is saved as its visible words, with one space between them" (marks: List<Mark>) {
+  var typed = "", expected = "", has_gap = false
+  for mark in marks {
+    typed.add(mark.text)
+    match mark {
+      :letter | :capital | :accent => {
+        if has_gap and not expected.is_empty() { expected.add(" ") }
+        expected.add(mark.text)
+        has_gap = false
+      }
+      :space | :no_break | :wide => has_gap = true
+      :hyphen | :zero_width => {}
+    }
+  }
+
+  if expected.is_empty() {
+    expect saved_name(typed) fails :blank_name
+  } else {
+    expect saved_name(typed) == expected
+  }
+}
+
+// Every space, control character and listed invisible one is below U+10000.
+test "each character in a name is refused, dropped, made a space or kept" {
+  for code in 0..0x10000 {
+    c = Char.of(u32(code)) else continue
+    typed = "{c}a{c}{c}b{c}"
+    if c.is_unsafe_to_print() {
+      expect saved_name(typed) fails :control_character | :carriage_return
+    } else if invisibles.contains("{c}") {
+      expect saved_name(typed) == "ab"
+    } else {
+      expect saved_name(typed) == if unicode.category(c).label == "Zs" { "a b" } else { typed }
+    }
+  }
+}
+
+test "ids and labels aren't tidied" {
+  word = " a\u{a0} b\u{200b}"
+  expect step_of("add panel '{word}' A") == :add_panel(word, "A")
+  expect step_of("add outlet '{word}' '{word}' '{word}'")
+    == :add_outlet(word, Outlet { circuit: word, label: word })
+}
