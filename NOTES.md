@@ -6,9 +6,6 @@
   positions and references are judged at commit. An id isn't: adding one that's in use, or changing
   or deleting one that isn't, refuses the transaction whatever its later steps do. The refusal then
   names no other fault. The alternative is to count an id as a key, and judge it at commit too.
-- **When are two panel names the same?** Here, when they differ only in case, in spaces at either
-  end, or in how an accent was typed. "Garage" and "garage" clash. Names that only look alike
-  don't, as when one has a doubled, no-break or zero-width space inside it. Should they?
 - **When does a delete take what's beneath it?** At that step, and not at commit. Move a circuit
   out of a panel before you delete the panel. Adding the panel again doesn't bring anything back.
   So `add outlet o c`, `delete circuit c`, `add circuit c p 2` commits without the outlet, even if
@@ -43,6 +40,8 @@
 6. Once I'm told that a transaction is committed, it's there, whenever the program is killed. One
    that was interrupted is there whole or not at all.
 7. Damaged files are reported, and never shown as a schedule or written over.
+8. Two names that I enter, and that tidy to the same name, are never both in a store.
+9. Every store that an earlier version could open still opens, with the same records.
 
 ## Other rules
 - Ids are compared exactly. A panel, a circuit and an outlet may all have the same id.

@@ -261,6 +261,14 @@ test "a store whose names look alike keeps them, even when its log is rewritten"
   })
 }
 
+test "a name that was saved untidied is tidied when it's renamed" with scenarios {
+  with_look_alikes(() => {
+    expect run_script("rename panel b 'Main  house'\ncommit").stderr.contains("panels a, b share")
+    expect run_script("rename panel e ' Old\u{a0}barn '\ncommit").stdout == "committed 2\n"
+    expect shown(["old barn"]) == ["Old barn (panel e)"]
+  })
+}
+
 test "mistakes in a command line" with scenarios {
   with_house(() => {
     expect run_command("init db") == failure(3, "a new store needs an empty folder")

@@ -70,7 +70,7 @@ test "each name that panels share gets its own line" {
     add panel e2 Cafe\u{301}
     """
   expect reasons_for(text) == [
-    "panels annex, main share the name 'main house '",
+    "panels annex, main share the name 'main house'",
     "panels e1, e2 share the name 'Café'",
     "panels outside, z share the name barn",
   ]

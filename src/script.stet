@@ -2,6 +2,7 @@
 import shlex
 import unicode
 import ./index { Id }
+import ./names
 import ./steps { Kind, Step }
 import ./tables { Circuit, Outlet, Position, Slot }
 
@@ -98,8 +99,9 @@ fn parse_id(word: Str) -> Id fails SyntaxError {
 }
 
 fn parse_name(word: Str) -> Text fails SyntaxError {
-  if unicode.trim(word).is_empty() { fail SyntaxError.blank_name }
-  word
+  name = names.tidy(word)
+  if name.is_empty() { fail SyntaxError.blank_name }
+  name
 }
 
 fn parse_slot(panel: Str, position: Str) -> Slot fails SyntaxError {
