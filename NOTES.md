@@ -52,4 +52,5 @@
 - A session that finds its log damaged stops, even though it still has the records in memory.
 - Panels are printed in order of name, circuits of position, and outlets of id, compared as text.
 - If one panel's name is another's id, `show` prints the one with that name.
+- When `show` tidies its word, a tab or a line break there counts as a space.
 - A commit removes any file in the store that's named `log.N` and isn't the log in use.

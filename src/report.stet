@@ -3,6 +3,7 @@ import shlex
 import unicode
 import ./database { Database, Faults, Refusal }
 import ./index { Id }
+import ./names
 import ./steps { Target }
 import ./tables { Panel, Slot, Tables }
 
@@ -12,11 +13,17 @@ pub fn schedules(database: Database) -> Text {
   ids.map(id => schedule(database, id)).join("\n")
 }
 
-// Finds a panel by its name, or failing that by its id.
+// Finds a panel by its name, or failing that by its id. The word is only tidied after that, since
+// ids and old names may be untidy.
 pub fn find_panel(database: Database, word: Str) -> Id? {
-  named = database.tables.panels_by_name.ids(Panel(word).name_key).into_list()
-  if named.first() is some(id) { return id }
-  if database.tables.panels.has(word) { word } else { none }
+  if panel_named(database, word) is some(id) { return id }
+  if database.tables.panels.has(word) { return word }
+  panel_named(database, names.tidy(word))
+}
+
+fn panel_named(database: Database, name: Str) -> Id? {
+  named = database.tables.panels_by_name.ids(Panel(name).name_key).into_list()
+  named.first()
 }
 
 // Returns one panel's circuits in order of position, each followed by its outlets.

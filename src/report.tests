@@ -45,6 +45,14 @@ test "a panel is found by its name before its id" {
   expect find_panel(house().transact(steps_of("rename panel outside main")), "main") == "outside"
 }
 
+test "a word that's no panel's name or id is tidied, and tried as a name" {
+  expect find_panel(house(), each("main   HOUSE\u{200b}", "Main\u{a0}house")) == "main"
+  expect find_panel(house(), each("outside\u{200b}", "Main\u{200b}house", "\u{200b}", "")) is none
+
+  with_untidy_id = house().transact(steps_of("add panel 'Main  house' Shed"))
+  expect find_panel(with_untidy_id, "Main  house") == "Main  house"
+}
+
 test "a refusal names each record at fault" {
   text = """
     add panel 'new one' Barn
