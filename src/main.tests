@@ -218,6 +218,47 @@ test "a name that would print as blank is refused" with scenarios {
   })
 }
 
+const quoted_circuits = """
+  Position  Circuit  Outlet  Label
+         1  kid              Kid's
+         2  wc               Men's/Women's
+         3  cans             4"/6"
+         4  den              Bob's den
+                     desk    Sue's  desk
+
+  """
+
+test "labels keep their quote marks, while names are tidied" with scenarios {
+  scenarios.run(main, autostart: false, () => {
+    expect run_command("init db") == CommandResult {}
+    text = """
+      add panel main " Main \u{200b}\u{a0}house "
+      add circuit kid main 1 Kid's
+      add circuit wc main 2 Men's/Women's
+      add circuit cans main 3 4"/6"
+      add circuit den main 4 'Bob'\\''s den'
+      add outlet desk den "Sue's  desk"
+      commit
+      """
+    expect run_script(text) == CommandResult { stdout: "committed 1\n" }
+    expect run_command("show db 'main   HOUSE\u{200b}'")
+      == CommandResult { stdout: "Main house (panel main)\n{quoted_circuits}" }
+
+    clash =
+      run_script("add panel barn Barn\ncommit\nrename panel barn \"Main  hou\u{ad}se\"\ncommit")
+    expect clash.exit_code == 1 and clash.stdout == "committed 2\n"
+    expect clash.stderr.contains("panels barn, main share the name 'Main house'")
+
+    expect run_script("label circuit den Bob's and Sue's\ncommit")
+      == failure(2, "line 1: expected label circuit|outlet ID LABEL")
+
+    renames = "rename panel barn \"Main\u{a0}house\"\nrename panel main Main\u{200b}house\ncommit"
+    expect run_script(renames) == CommandResult { stdout: "committed 3\n" }
+    expect run_command("show db").stdout
+      == "Main house (panel barn)\nNo circuits\n\nMainhouse (panel main)\n{quoted_circuits}"
+  })
+}
+
 // The files that were written for five panels, when names were saved just as they were typed.
 const look_alikes_head = "843604441e463265de0001184e1f0cd3311a400b6b03ff66b02c0d24db41"
 

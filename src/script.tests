@@ -23,6 +23,11 @@ test "lines that aren't steps" {
   expect parse(each("", " \t", "  # don't")) is none
 }
 
+test "a quote mark within a word is part of it" {
+  label = each("Men's/Women's", `4"/6"`, "Kid's", "$'5'")
+  expect step_of("label outlet o {label}") == :label_outlet("o", label)
+}
+
 test "malformed lines are refused" {
   expect parse([0xff]) fails :not_utf8
   expect parse("add outlet o c\rcommit") fails :carriage_return
