@@ -65,7 +65,7 @@ fn Row.typed_place(self) -> Text {
 fn Row.title(self) -> Text { "{@kind.name} {@id.name}" }
 
 fn Row.label(self) -> Str {
-  if @is_labeled and @kind != :panel { "text" } else { "" }
+  if @is_labeled and @kind != :panel { `Al's/Jo's` } else { "" }
 }
 
 fn Row.line(self) -> Text { "{@title()} {@place()} {@label()}" }
@@ -95,7 +95,7 @@ fn act(edit rows: List<Row>, action: Action) -> Text? {
       if row.kind == :panel { return none }
       at = try rows.find_where(each => each.is_same_record(row))
       rows[at].is_labeled = row.is_labeled
-      "label {row.title()} '{row.label()}'"
+      "label {row.title()} \"{row.label()}\""
     }
     :delete(row) => {
       if not rows.any(each => each.is_same_record(row)) { return none }

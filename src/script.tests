@@ -131,3 +131,69 @@ test "ids and labels aren't tidied" {
   expect step_of("add outlet '{word}' '{word}' '{word}'")
     == :add_outlet(word, Outlet { circuit: word, label: word })
 }
+
+table Key   | text: Str {
+  letter    | "a"
+  accented  | "é"
+  single    | "'"
+  double    | "\""
+  dollar    | "$"
+  backtick  | "`"
+  hash      | "#"
+  no_break  | "\u{a0}"
+  space     | " "
+  backslash | "\\"
+}
+
+fn typed(keys: [Key]) -> Text { keys.map(key => key.text).join("") }
+
+// Expects the word to stand for this text, as each kind of id and as a label.
+fn expect_means(word: Str, text: Str) {
+  expect step_of("label outlet o {word}") == :label_outlet("o", text)
+  if unicode.trim(text).is_empty() { return }
+
+  expect step_of("add panel {word} A") == :add_panel(text, "A")
+  expect step_of("add circuit {word} {word} 1 {word}")
+    == :add_circuit(text, Circuit { slot: Slot { panel: text, position: 1 }, label: text })
+  expect step_of("add outlet {word} {word} {word}")
+    == :add_outlet(text, Outlet { circuit: text, label: text })
+}
+
+test "a word with no backslash, and no quote mark at its start, is saved as typed" (
+  keys: List<Key>,
+) {
+  word = typed(keys.filter(key => key is not :space | :backslash)).trim_start_chars(ascii_set(`'"`))
+  if not word.is_empty() { expect_means(word, word) }
+}
+
+test "a word that's quoted as refusals print it means what was quoted" (keys: List<Key>) {
+  expect_means(shlex.quote(typed(keys)), typed(keys))
+}
+
+// Any of these may follow any other in a word.
+type Piece = bare(List<Key>) | escaped(Key) | single_quoted(List<Key>) | double_quoted(List<Key>)
+
+test "a quotation starts at the start of a word, or after a quotation or an escape" (
+  pieces: List<Piece>,
+) {
+  var word = "", text = "", may_quote = true
+  for piece in pieces {
+    match piece {
+      :bare(keys) => for key in keys {
+        if key is :space | :backslash or (may_quote and key is :single | :double) { continue }
+        (word, text, may_quote) = (word + key.text, text + key.text, false)
+      }
+      :escaped(key) => (word, text, may_quote) = ("{word}\\{key.text}", text + key.text, true)
+      :single_quoted(keys) => if may_quote {
+        inside = typed(keys.filter(key => key != :single))
+        (word, text) = ("{word}'{inside}'", text + inside)
+      }
+      :double_quoted(keys) => if may_quote {
+        inside = typed(keys).replace("\\", "\\\\").replace("\"", "\\\"")
+        (word, text) = ("{word}\"{inside}\"", text + typed(keys))
+      }
+    }
+  }
+
+  if not word.is_empty() { expect_means(word, text) }
+}
