@@ -28,8 +28,6 @@
 - **May the user keep files in a store's folder?** Here, not one that's named like a log:
   `panels run data > data/log.2027` loses that output. A commit could spare the numbers that the
   store hasn't reached, but restoring a backup over a store would then leave its newer log behind.
-- **Should an apostrophe be a quote?** It is, as in a shell. So with no quotes around it, the label
-  `Bob's and Sue's` is saved as `Bobs and Sues`. The alternative is to quote only whole words.
 
 ## Rules that must always hold
 1. No two panels have the same name, and no two circuits have the same position in one panel.
@@ -41,11 +39,14 @@
    that was interrupted is there whole or not at all.
 7. Damaged files are reported, and never shown as a schedule or written over.
 8. Two names that I enter, and that tidy to the same name, are never both in a store.
-9. Every store that an earlier version could open still opens, with the same records.
+9. An id or a label that I type with no backslash, and no quote mark at its start, is saved exactly
+   as typed or is refused.
+10. Every store that an earlier version could open still opens, with the same records.
 
 ## Other rules
 - Ids are compared exactly. A panel, a circuit and an outlet may all have the same id.
 - An id or a panel's name can't be blank, and no word may have a control character in it.
+- A `$` is an ordinary character, so a shell's `$'…'` is no quotation.
 - A script's lines end with LF or CR LF. A CR within a line is an error, even in a comment.
 - A transaction that's refused over an id names only the first such step.
 - A `commit` with no steps is acknowledged, and takes a number like any other.

@@ -3,6 +3,7 @@ import shlex
 import unicode
 import ./index { Id }
 import ./names
+import ./quoting
 import ./steps { Kind, Step }
 import ./tables { Circuit, Outlet, Position, Slot }
 
@@ -54,7 +55,7 @@ pub fn parse(line: [u8]) -> Statement? fails SyntaxError {
   if text.trim().has('\r') { fail SyntaxError.carriage_return }
   if text.is_blank() or text.trim_start().starts_with("#") { return none }
 
-  words = shlex.split(text) else fail SyntaxError.open_quote
+  words = quoting.split(text) else fail SyntaxError.open_quote
   if words.any(word => word.chars.any(c => c.is_unsafe_to_print())) {
     fail SyntaxError.control_character
   }

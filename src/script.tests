@@ -28,11 +28,18 @@ test "a quote mark within a word is part of it" {
   expect step_of("label outlet o {label}") == :label_outlet("o", label)
 }
 
+test "between double quotes, a backslash escapes only what it does in a shell" {
+  expect step_of("label outlet o \"\\\" \\\\ \\$ \\` \\' \\n\"")
+    == :label_outlet("o", "\" \\ $ ` \\' \\n")
+}
+
 test "malformed lines are refused" {
   expect parse([0xff]) fails :not_utf8
   expect parse("add outlet o c\rcommit") fails :carriage_return
-  expect parse("label outlet o Zoë's") fails :open_quote
-  expect parse(each("add panel p 'a\tb'", `add panel p $'a\nb'`)) fails :control_character
+  expect parse(
+    "label outlet o {each("'Zoë", `"Zoë\"`, `'Zoë''s`, `Zo\ë's`, `Zoë\`)}"
+  ) fails :open_quote
+  expect parse(each("add panel p 'a\tb'", "add panel p a\\\tb")) fails :control_character
   expect parse(each("add panel '' A", "move outlet o ' '")) fails :blank_id
   expect parse("rename panel p ' '") fails :blank_name
   expect parse("add panel p Panel #2") fails :bad_form("add")

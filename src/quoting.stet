@@ -1,0 +1,58 @@
+// Splits a line of a script into words. Quotations and backslashes are those of a shell, except
+// that a quote mark which follows ordinary characters is one of them, as in Kid's or 4"/6".
+
+const separators = ascii_set(" \t\r\n")
+const bare_text_ends = ascii_set(" \t\r\n\\")
+const escapes_in_double_quotes = ascii_set("\"\\$`")
+
+// Returns none if a quotation or an escape isn't finished.
+pub fn split(line: Str) -> List<Text>? {
+  var words = List<Text>(), rest = line.trim_start_chars(separators)
+  while not rest.is_empty() {
+    (word, after) = try first_word(rest)
+    words.push(word)
+    rest = after.trim_start_chars(separators)
+  }
+
+  words
+}
+
+// Returns the word that the text starts with, and the text that follows it.
+fn first_word(text: Str) -> (Text, Str)? {
+  var word = "", rest = text
+  while rest.get(0) is some(first) and not separators.has(first) {
+    match first {
+      '\'' => {
+        (inside, after) = rest[1..].cut('\'')
+        word.add(inside)
+        rest = try after
+      }
+      '"' => rest = try add_double_quoted(edit word, rest[1..])
+      '\\' => {
+        rest = rest[1..]
+        word.push_char(try rest.next_char())
+      }
+      else => {
+        // This runs on past any quote marks, so they start no quotation.
+        end = rest.find_in(bare_text_ends) else rest.size
+        word.add(rest[..end])
+        rest = rest[end..]
+      }
+    }
+  }
+
+  (word, rest)
+}
+
+// The text is what follows an opening quote mark. Returns what follows the closing one.
+fn add_double_quoted(edit word: Text, text: Str) -> Str? {
+  var rest = text
+  loop {
+    match try rest.next_char() {
+      '"' => return rest
+      '\\' if rest.get(0) is some(next) and escapes_in_double_quotes.has(next) =>
+        word.push_char(try rest.next_char())
+      c => word.push_char(c)
+    }
+  }
+}
