@@ -17,10 +17,31 @@ pub fn split(line: Str) -> List<Text>? {
   words
 }
 
+// The text starts with a word of this size, which has no backslash and no quote mark at its start.
+spec fn starts_with_bare_word(text: [u8], size: Int) -> Bool {
+  0 < size <= text.size
+    and text[0] is not '\'' | '"'
+    and (every at in 0..size { text[at] is not ' ' | '\t' | '\r' | '\n' | '\\' })
+    and (size == text.size or text[size] is ' ' | '\t' | '\r' | '\n')
+}
+
 // Returns the word that the text starts with, and the text that follows it.
 fn first_word(text: Str) -> (Text, Str)? {
+  // Such a word is taken exactly as it's typed, whatever quote marks it has.
+  claim every size: Int {
+    if starts_with_bare_word(text, size) {
+      result is some((word, after)) and word == text.bytes[..size] and after == text.bytes[size..]
+    }
+  }
+
   var word = "", rest = text
   while rest.get(0) is some(first) and not separators.has(first) {
+    invariant every size: Int {
+      if starts_with_bare_word(text, size) {
+        (word == "" and rest == text) or (word == text.bytes[..size] and rest == text.bytes[size..])
+      }
+    }
+
     match first {
       '\'' => {
         (inside, after) = rest[1..].cut('\'')
