@@ -33,3 +33,14 @@ awk 'BEGIN { for (c = 1; c <= 200000; c++) print "add circuit x" c, "p1 1"; prin
 expect_equal "$code" 1
 expect_equal "$(grep -c 'refers to panel p1' faults)" 200000
 expect_equal "$(grep 'share position' faults | tr ' ' '\n' | grep -c '^x')" 200000
+
+# A name of a million words, and a label of a million quotations and escapes.
+"$PROGRAM" init long
+awk 'BEGIN {
+  printf "add panel p \""; for (i = 0; i < 1000000; i++) printf " ab "; print "\""
+  printf "add circuit c p 1 "; for (i = 0; i < 1000000; i++) printf "\"a\"b\"\\-"; print ""
+  print "commit"
+}' | "$PROGRAM" run long > /dev/null
+"$PROGRAM" show long p > schedule
+expect_equal "$(($(head -n 1 schedule | wc -c)))" 3000010
+expect_equal "$(tail -n 1 schedule | tr - '\n' | grep -c 'ab"$')" 1000000
