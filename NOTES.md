@@ -1,33 +1,9 @@
 # Notes
 
 ## Open questions about the spec
-- **How does one record refer to another?** Names and positions can change, and an outlet can be
-  entered before its circuit exists, so each record has an id that the user chooses. Names,
-  positions and references are judged at commit. An id isn't: adding one that's in use, or changing
-  or deleting one that isn't, refuses the transaction whatever its later steps do. The refusal then
-  names no other fault. The alternative is to count an id as a key, and judge it at commit too.
-- **When does a delete take what's beneath it?** At that step, and not at commit. Move a circuit
-  out of a panel before you delete the panel. Adding the panel again doesn't bring anything back.
-  So `add outlet o c`, `delete circuit c`, `add circuit c p 2` commits without the outlet, even if
-  it was meant for the new circuit. The alternative is to refuse a delete that takes a record which
-  the same transaction added.
 - **What is a position?** A whole number from 1 up, and a circuit has just one. The spec doesn't
   mention two-pole or tandem breakers, or a panel's size. So 3A is refused, and nothing keeps
   another circuit off the second position of a two-pole breaker.
-- **How hard should an open session look for damage?** To be sure, it would have to read the whole
-  log at every commit. Here it does that only for a short log, and otherwise when the file's size or
-  times have changed. README.md says what that can miss.
-- **Should an older `head` count as damage?** If one is put back without its log, the commits since
-  then look like an unfinished one. They aren't shown, and the next commit destroys them. Even a
-  session that acknowledged them carries on from the lower number, as it does after a whole backup
-  is restored. That session could stop instead. For other commands to tell, the log would have to
-  mark where each commit ends, which changes its format.
-- **Must commits be served in order?** Here they aren't. On a slow disk, a script that commits
-  without a pause can keep another command's commit waiting until it ends. Strict turns would have
-  two busy scripts each load the whole store again at every commit.
-- **May the user keep files in a store's folder?** Here, not one that's named like a log:
-  `panels run data > data/log.2027` loses that output. A commit could spare the numbers that the
-  store hasn't reached, but restoring a backup over a store would then leave its newer log behind.
 
 ## Rules that must always hold
 1. No two panels have the same name, and no two circuits have the same position in one panel.
@@ -44,12 +20,17 @@
 10. Every store that an earlier version could open still opens, with the same records.
 
 ## Other rules
+- The user chooses ids, and each is judged at its step. Adding one that's in use, or changing or
+  deleting one that isn't, refuses the transaction whatever its later steps do.
+- A delete takes what's beneath it at that step, and adding the record again brings nothing back.
+  So `add outlet o c`, `delete circuit c`, `add circuit c p 2` commits without the outlet.
 - Ids are compared exactly. A panel, a circuit and an outlet may all have the same id.
 - An id or a panel's name can't be blank, and no word may have a control character in it.
 - A `$` is an ordinary character, so a shell's `$'…'` is no quotation.
 - A script's lines end with LF or CR LF. A CR within a line is an error, even in a comment.
-- A transaction that's refused over an id names only the first such step.
+- A transaction that's refused over an id names only the first such step, and no other fault.
 - A `commit` with no steps is acknowledged, and takes a number like any other.
+- An open session carries on from whichever head it finds, even one that's older than its own.
 - A session that finds its log damaged stops, even though it still has the records in memory.
 - Panels are printed in order of name, circuits of position, and outlets of id, compared as text.
 - If one panel's name is another's id, `show` prints the one with that name.
