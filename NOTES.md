@@ -1,12 +1,11 @@
 # Notes
 
 ## Open questions about the spec
-- **What is a position?** A whole number from 1 up, and a circuit has just one. The spec doesn't
-  mention two-pole or tandem breakers, or a panel's size. So 3A is refused, and nothing keeps
-  another circuit off the second position of a two-pole breaker.
+None.
 
 ## Rules that must always hold
-1. No two panels have the same name, and no two circuits have the same position in one panel.
+1. No two panels have the same name, and no two circuits ever take the same half of a space in one
+   panel, by any of their poles.
 2. Every circuit's panel exists, and so does every outlet's circuit, even after a crash.
 3. Deleting a record deletes everything beneath it, and nothing else.
 4. Only how a transaction ends is judged, so I can swap two breakers, or enter an outlet first.
@@ -18,6 +17,9 @@
 9. An id or a label that I type with no backslash, and no quote mark at its start, is saved exactly
    as typed or is refused.
 10. Every store that an earlier version could open still opens, with the same records.
+11. No circuit has a pole beyond its panel's size, even after a crash.
+12. In a panel with a size, the schedule shows a space or a half as free exactly when no circuit
+    takes it.
 
 ## Other rules
 - The user chooses ids, and each is judged at its step. Adding one that's in use, or changing or
@@ -32,7 +34,11 @@
 - A `commit` with no steps is acknowledged, and takes a number like any other.
 - An open session carries on from whichever head it finds, even one that's older than its own.
 - A session that finds its log damaged stops, even though it still has the records in memory.
-- Panels are printed in order of name, circuits of position, and outlets of id, compared as text.
+- Panels are printed in order of name, and outlets of id, compared as text.
+- The lines for shared positions go by the first id that each names, then by space, A before B.
+- A size may have leading zeros, as a pole may. `none` has to be in lower case.
+- `size panel ID none` is accepted for a panel that has no size.
+- A circuit that's beyond its panel's size is still named for any clash that it has there.
 - If one panel's name is another's id, `show` prints the one with that name.
 - When `show` tidies its word, a tab or a line break there counts as a space.
 - A commit removes any file in the store that's named `log.N` and isn't the log in use.
