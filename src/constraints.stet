@@ -1,6 +1,7 @@
 // What it means for a record to be at fault. The claims about a commit are in these terms.
 import ./index { Id }
-import ./tables { Tables }
+import ./position { Half }
+import ./tables { Place, Tables }
 
 pub spec fn share_name(tables: Tables, a: Id, b: Id) -> Bool {
   a != b
@@ -9,11 +10,21 @@ pub spec fn share_name(tables: Tables, a: Id, b: Id) -> Bool {
     and tables.panels[a].name_key == tables.panels[b].name_key
 }
 
-pub spec fn share_slot(tables: Tables, a: Id, b: Id) -> Bool {
-  a != b
-    and tables.circuits.has(a)
-    and tables.circuits.has(b)
-    and tables.circuits[a].slot == tables.circuits[b].slot
+// A pole takes both halves of its space, unless it names one.
+pub spec fn takes(tables: Tables, circuit: Id, place: Place, half: Half) -> Bool {
+  tables.circuits.has(circuit)
+    and tables.circuits[circuit].slot.panel == place.panel
+    and any pole in tables.circuits[circuit].slot.position.poles {
+      pole.space == place.space and (pole.half else half) == half
+    }
+}
+
+pub spec fn both_take(tables: Tables, a: Id, b: Id, place: Place, half: Half) -> Bool {
+  a != b and takes(tables, a, place, half) and takes(tables, b, place, half)
+}
+
+pub spec fn share_half(tables: Tables, a: Id, b: Id) -> Bool {
+  any place: Place, half: Half { both_take(tables, a, b, place, half) }
 }
 
 pub spec fn lacks_panel(tables: Tables, circuit: Id) -> Bool {
@@ -27,7 +38,7 @@ pub spec fn lacks_circuit(tables: Tables, outlet: Id) -> Bool {
 // There's no clash and no dangling reference.
 pub spec fn is_sound(tables: Tables) -> Bool {
   (every a: Id, b: Id { not share_name(tables, a, b) })
-    and (every a: Id, b: Id { not share_slot(tables, a, b) })
+    and (every a: Id, b: Id { not share_half(tables, a, b) })
     and (every circuit: Id { not lacks_panel(tables, circuit) })
     and (every outlet: Id { not lacks_circuit(tables, outlet) })
 }

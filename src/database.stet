@@ -1,10 +1,11 @@
 // Transactions in memory. A Database never breaks a constraint, and the only way to change one is
 // through a Draft, which may break any of them until it commits.
-import ./constraints { is_sound, lacks_circuit, lacks_panel, share_name, share_slot }
-import ./index { Id }
+import ./constraints { both_take, is_sound, lacks_circuit, lacks_panel, share_name, share_half }
+import ./index { Id, has_several }
 import ./meaning { Records, no_records }
+import ./position { Half }
 import ./steps { Step, Target }
-import ./tables { Circuit, Outlet, Panel, Slot, Tables }
+import ./tables { Circuit, Outlet, Panel, Place, Tables }
 
 pub type Database { pub readonly tables: Tables }
   claim is_sound(@tables)
@@ -83,7 +84,7 @@ pub spec fn Faults.is_exact(self) -> Bool {
     @clashing_panels.has(a) == any b: Id { share_name(@tables, a, b) }
   })
     and (every a: Id {
-      @clashing_circuits.has(a) == any b: Id { share_slot(@tables, a, b) }
+      @clashing_circuits.has(a) == any b: Id { share_half(@tables, a, b) }
     })
     and (every id: Id { @dangling_circuits.has(id) == lacks_panel(@tables, id) })
     and (every id: Id { @dangling_outlets.has(id) == lacks_circuit(@tables, id) })
@@ -161,7 +162,7 @@ pub fn Database.transact(take self, steps: [Step]) -> Database fails Refusal {
 type Draft {
   tables: Tables,
   written_names: Set<Text> = Set(),
-  written_slots: Set<Slot> = Set(),
+  written_places: Set<Place> = Set(),
   written_circuits: Set<Id> = Set(),
   written_outlets: Set<Id> = Set(),
 }
@@ -169,8 +170,8 @@ type Draft {
   claim every a: Id, b: Id {
     if share_name(@tables, a, b) { @written_names.has(@tables.panels[a].name_key) }
   }
-  claim every a: Id, b: Id {
-    if share_slot(@tables, a, b) { @written_slots.has(@tables.circuits[a].slot) }
+  claim every a: Id, b: Id, place: Place, half: Half {
+    if both_take(@tables, a, b, place, half) { @written_places.has(place) }
   }
   claim every id: Id {
     if lacks_panel(@tables, id) { @written_circuits.has(id) }
@@ -230,7 +231,7 @@ fn Draft.put_panel(edit self, id: Id, take panel: Panel) {
 }
 
 fn Draft.put_circuit(edit self, id: Id, take circuit: Circuit) {
-  @written_slots.add(circuit.slot)
+  for pole in circuit.slot.position.poles { @written_places.add(circuit.slot.place_of(pole)) }
   @written_circuits.add(id)
   @tables.put_circuit(id, circuit)
 }
@@ -282,10 +283,18 @@ fn Draft.clashing_panels(self) -> Set<Id> {
 
 fn Draft.clashing_circuits(self) -> Set<Id> {
   claim every a: Id {
-    result.has(a) == any b: Id { share_slot(@tables, a, b) }
+    result.has(a) == any b: Id { share_half(@tables, a, b) }
   }
 
-  @tables.circuits_by_slot.ids_sharing(@written_slots)
+  var found = Set<Id>()
+  for place in @written_places {
+    if not @tables.circuits_by_place.has_several(place) { continue }
+    (on_a, on_b) = (@tables.circuits_on(place, :a), @tables.circuits_on(place, :b))
+    if has_several(on_a) { found.add_all(on_a) }
+    if has_several(on_b) { found.add_all(on_b) }
+  }
+
+  found
 }
 
 fn Draft.dangling_circuits(self) -> Set<Id> {

@@ -1,13 +1,14 @@
-import ./tables { Position }
+import ./position { Space, whole_space }
+import ./tables { Slot }
 
-fn add_circuit(id: Id, panel: Id, position: Position) -> Step {
-  :add_circuit(id, Circuit { slot: Slot { panel, position }, label: "" })
+fn add_circuit(id: Id, panel: Id, space: Space) -> Step {
+  :add_circuit(id, Circuit { slot: Slot { panel, position: whole_space(space) }, label: "" })
 }
 
 fn add_outlet(id: Id, circuit: Id) -> Step { :add_outlet(id, Outlet { circuit, label: "" }) }
 
-fn move_circuit(id: Id, position: Position) -> Step {
-  :move_circuit(id, Slot { panel: "p", position })
+fn move_circuit(id: Id, space: Space) -> Step {
+  :move_circuit(id, Slot { panel: "p", position: whole_space(space) })
 }
 
 fn house() -> Database {
@@ -17,7 +18,8 @@ fn house() -> Database {
 
 test "two circuits can swap breakers" {
   circuits = house().transact([move_circuit("a", 2), move_circuit("b", 1)]).tables.circuits
-  expect circuits["a"].slot.position == 2 and circuits["b"].slot.position == 1
+  expect circuits["a"].slot.position == whole_space(2)
+    and circuits["b"].slot.position == whole_space(1)
 }
 
 test "an outlet can be entered ahead of its circuit" {

@@ -60,11 +60,19 @@ pub fn Index.ids_sharing(self, keys: Set<K>) -> Set<Id> {
   found
 }
 
+pub fn Index.has_several(self, key: K) -> Bool {
+  claim every id: Id {
+    if @has(key, id) { result == @is_shared(key, id) }
+  }
+
+  @groups.get(key) is some(group) and has_several(group)
+}
+
 pub spec fn Index.is_shared(self, key: K, id: Id) -> Bool {
   @has(key, id) and any other: Id { other != id and @has(key, other) }
 }
 
-fn has_several(ids: Set<Id>) -> Bool {
+pub fn has_several(ids: Set<Id>) -> Bool {
   claim every id in ids {
     result == any other: Id { other != id and ids.has(other) }
   }

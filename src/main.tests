@@ -106,7 +106,7 @@ test "a transaction that's rolled back, malformed or unfinished changes nothing"
   with_house(() => {
     expect run_script("delete panel main\nrollback\n") == CommandResult {}
     expect run_script("delete panel main\nmove circuit oven main 0\ncommit")
-      == failure(2, "line 2: a position is a whole number from 1 up, not 0")
+      == failure(2, "line 2: expected a position such as 7, 1/3, 1/2/3, 9A or 9B/11A, not 0")
     expect run_script("\ndelete panel main\n")
       == failure(2, "the transaction from line 2 has no commit, so it changed nothing")
     expect run_command("check db").stdout == house_totals

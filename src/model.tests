@@ -177,7 +177,9 @@ fn real_faults(refusal: Refusal) -> List<Text> {
 
 fn real_lines(real: Database) -> List<Text> {
   lines = real.tables.panels.map((id, panel) => "panel {id} {panel.name} ")
-    + real.tables.circuits.map((id, c) => "circuit {id} {c.slot.panel} {c.slot.position} {c.label}")
+    + real.tables.circuits.map(
+      (id, c) => "circuit {id} {c.slot.panel} {c.slot.position.text()} {c.label}"
+    )
     + real.tables.outlets.map((id, outlet) => "outlet {id} {outlet.circuit} {outlet.label}")
   lines.sorted()
 }

@@ -1,4 +1,5 @@
 // Where a breaker sits in its panel.
+import bytes { Bytes }
 
 // A space's number.
 pub type Space = Int where it >= 1
@@ -14,6 +15,21 @@ pub data Pole { space: Space, half: Half? = none }
 type Poles = List<Pole> where is_one_breaker(it)
 
 pub data Position { poles: Poles }
+
+// The first version saved a position as one space's number.
+pub Position is Bytes {
+  version = 2
+  fn upgrade(take old: Space) -> Position { whole_space(old) }
+}
+
+pub fn whole_space(space: Space) -> Position { Position { poles: [Pole { space }] } }
+
+pub fn Position.takes(self, space: Space, half: Half) -> Bool {
+  @poles.any(pole => pole.space == space and (pole.half is none or pole.half == half))
+}
+
+// Poles go by space, A before B.
+pub fn Pole.order(self) -> (Int, Bool) { (@space, @half == :b) }
 
 // There are one, two or three poles, whose spaces rise by 1 each time or by 2 each time. Either
 // every pole has a half or none has.

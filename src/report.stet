@@ -4,8 +4,9 @@ import unicode
 import ./database { Database, Faults, Refusal }
 import ./index { Id }
 import ./names
+import ./position { Pole }
 import ./steps { Target }
-import ./tables { Panel, Slot, Tables }
+import ./tables { Panel, Place, Tables }
 
 // Returns every panel's schedule, in order of name.
 pub fn schedules(database: Database) -> Text {
@@ -26,24 +27,31 @@ fn panel_named(database: Database, name: Str) -> Id? {
   named.first()
 }
 
-// Returns one panel's circuits in order of position, each followed by its outlets.
+// Returns a row for each pole in one panel. A circuit's first pole is followed by its outlets.
 pub fn schedule(database: Database, panel: Id) -> Text {
   require database.tables.panels.has(panel)
 
   tables = database.tables
-  var circuits = tables.circuits_by_panel.ids(panel).into_list()
-  circuits.sort_by_int(id => tables.circuits[id].slot.position)
+  poles = tables.circuits_by_panel.ids(panel)
+    .into_list()
+    .flat_map(id => tables.circuits[id].slot.position.poles.map(pole => (pole, copy id)))
 
   var rows: List<List<Text>> = [["Position", "Circuit", "Outlet", "Label"]]
-  for id in circuits {
+  for (pole, id) in poles.sorted_by(((pole, _)) => pole.order()) {
     circuit = tables.circuits[id]
-    rows.push(["{circuit.slot.position}", id, "", circuit.label])
+    whole = circuit.slot.position.text()
+    if pole != circuit.slot.position.poles[0] {
+      rows.push([pole.text(), id, "", "(see {whole})"])
+      continue
+    }
+
+    rows.push([whole, id, "", circuit.label])
     for outlet in tables.outlets_by_circuit.ids(id).into_list().sorted() {
       rows.push(["", "", outlet, tables.outlets[outlet].label])
     }
   }
 
-  body = if circuits.is_empty() { "No circuits\n" } else { unicode.format_table(rows, [:right]) }
+  body = if rows.size == 1 { "No circuits\n" } else { unicode.format_table(rows, [:right]) }
   "{tables.panels[panel].name} (panel {panel})\n{body}"
 }
 
@@ -70,7 +78,7 @@ fn title(target: Target) -> Text { "{target.kind.name} {shlex.quote(target.id)}"
 fn fault_lines(faults: Faults) -> List<Text> {
   // Every clash and every dangling reference has its line, and there are no other lines.
   claim every _, ids in panel_clashes(faults) { result.has(panel_clash_line(faults.tables, ids)) }
-  claim every slot, ids in circuit_clashes(faults) { result.has(circuit_clash_line(slot, ids)) }
+  claim every clash in circuit_clashes(faults) { result.has(circuit_clash_line(clash)) }
   claim every id in faults.dangling_circuits {
     result.has(dangling_circuit_line(faults.tables, id))
   }
@@ -84,7 +92,7 @@ fn fault_lines(faults: Faults) -> List<Text> {
 
   tables = faults.tables
   panel_clashes(faults).map((_, ids) => panel_clash_line(tables, ids))
-    + circuit_clashes(faults).map((slot, ids) => circuit_clash_line(slot, ids))
+    + circuit_clashes(faults).map(clash => circuit_clash_line(clash))
     + in_order(faults.dangling_circuits).map(id => dangling_circuit_line(tables, id))
     + in_order(faults.dangling_outlets).map(id => dangling_outlet_line(tables, id))
 }
@@ -103,24 +111,43 @@ fn panel_clashes(faults: Faults) -> Map<Text, List<Id>> {
 
 fn name_key_of(tables: Tables, id: Id) -> Text { tables.panels[id].name_key }
 
-fn circuit_clashes(faults: Faults) -> Map<Slot, List<Id>> {
-  // Each circuit that's at fault is listed under its own slot, and no other circuit is listed.
-  claim if faults.is_exact() {
-    every slot: Slot, id: Id {
-      (result.get(slot) is some(ids) and ids.has(id))
-        == (faults.clashing_circuits.has(id) and faults.tables.circuits[id].slot == slot)
-    }
+// Circuits that share a space, or one half of it.
+data Clash { panel: Id, pole: Pole, ids: List<Id> }
+
+// Returns the clashes in order of their first ids, and then of their poles.
+fn circuit_clashes(faults: Faults) -> List<Clash> {
+  var places = Set<Place>()
+  for id in faults.clashing_circuits {
+    slot = faults.tables.circuits[id].slot
+    for pole in slot.position.poles { places.add(slot.place_of(pole)) }
   }
 
-  in_order(faults.clashing_circuits).group_by(id => copy faults.tables.circuits[id].slot)
+  clashes = places.into_list().flat_map(place => clashes_in(faults.tables, place))
+  clashes.sorted_by(clash => (clash.ids[0][..], clash.pole.order()))
+}
+
+fn clashes_in(tables: Tables, place: Place) -> List<Clash> {
+  Place { panel, space } = place
+  (on_a, on_b) = (in_order(tables.circuits_on(place, :a)), in_order(tables.circuits_on(place, :b)))
+  groups: List<Clash> = if on_a == on_b {
+    [Clash { panel, pole: Pole { space }, ids: on_a }]
+  } else {
+    [
+      Clash { panel, pole: Pole { space, half: :a }, ids: on_a },
+      Clash { panel, pole: Pole { space, half: :b }, ids: on_b },
+    ]
+  }
+
+  groups.filter(group => group.ids.size > 1)
 }
 
 fn panel_clash_line(tables: Tables, ids: [Id]) -> Text {
   "panels {listed(ids)} share the name {shlex.quote(tables.panels[ids[0]].name)}"
 }
 
-fn circuit_clash_line(slot: Slot, ids: [Id]) -> Text {
-  "circuits {listed(ids)} share position {slot.position} in panel {shlex.quote(slot.panel)}"
+fn circuit_clash_line(clash: Clash) -> Text {
+  panel = shlex.quote(clash.panel)
+  "circuits {listed(clash.ids)} share position {clash.pole.text()} in panel {panel}"
 }
 
 fn dangling_circuit_line(tables: Tables, id: Id) -> Text {

@@ -123,3 +123,59 @@ test "a step that's refused over its id is given by its line" {
   expect reasons_for("add outlet k1 oven") == ["outlet k1 already exists (line 11)"]
   expect reasons_for("delete panel main\ndelete outlet k1") == ["outlet k1 doesn't exist (line 12)"]
 }
+
+test "each later pole has a row that points back, and A comes before B" {
+  text = """
+    add circuit pump outside 9B/11a Pump
+    add outlet well pump
+    add circuit saw outside 9A
+    add circuit fan outside 10 Fan
+    add circuit lathe outside 1/2/3 Lathe
+    add circuit drill outside 11b
+    """
+  expect schedule(house().transact(steps_of(text)), "outside") == """
+    barn (panel outside)
+    Position  Circuit  Outlet  Label
+       1/2/3  lathe            Lathe
+           2  lathe            (see 1/2/3)
+           3  lathe            (see 1/2/3)
+          9A  saw
+      9B/11A  pump             Pump
+                       well
+          10  fan              Fan
+         11A  pump             (see 9B/11A)
+         11B  drill
+
+    """
+}
+
+// Puts circuits a, b, c and so on at these positions, and returns what they're said to share.
+fn shared_by(positions: Str) -> List<Text> {
+  var text = ""
+  for index, word in positions.words().list() {
+    text.add("add circuit {"abcd"[index..index + 1]} outside {word}\n")
+  }
+
+  reasons_for(text).map(line => "{line.trim_prefix("circuits ").trim_suffix(" in panel outside")}")
+}
+
+test shared_by {
+  "9A 9B"           => []
+  "1/3 2/4"         => []
+  "1A/3B 1B/3A"     => []
+  "9 9A"            => ["a, b share position 9A"]
+  "1/3 3"           => ["a, b share position 3"]
+  "1/3/5 4B/5B"     => ["a, b share position 5B"]
+  "9/11 9/11"       => ["a, b share position 9", "a, b share position 11"]
+  "9 9B 9A"         => ["a, c share position 9A", "a, b share position 9B"]
+  "9 9 9A"          => ["a, b, c share position 9A", "a, b share position 9B"]
+  "9B 9B 9A 9A"     => ["a, b share position 9B", "c, d share position 9A"]
+  "1A/3A 1B 1B 3/4" => ["a, d share position 3A", "b, c share position 1B"]
+}
+
+test "a move gives up all of a circuit's poles, and so does a delete" {
+  start = "add circuit range main 1/3/5\n"
+  leave =
+    each("move circuit range main 2", "move circuit range outside 1/3/5", "delete circuit range")
+  expect reasons_for("{start}add circuit ev main 1/3/5\n{leave}") == []
+}

@@ -3,9 +3,10 @@ import shlex
 import unicode
 import ./index { Id }
 import ./names
+import ./position
 import ./quoting
 import ./steps { Kind, Step }
-import ./tables { Circuit, Outlet, Position, Slot }
+import ./tables { Circuit, Outlet, Slot }
 
 pub type Statement = step(Step) | commit | rollback
 
@@ -40,7 +41,8 @@ pub fn SyntaxError.message(self) -> Text {
     :control_character => "a word has a control character in it"
     :blank_id => "an id can't be blank"
     :blank_name => "a panel's name can't be blank"
-    :bad_position(word) => "a position is a whole number from 1 up, not {shlex.quote(word)}"
+    :bad_position(word) =>
+      "expected a position such as 7, 1/3, 1/2/3, 9A or 9B/11A, not {shlex.quote(word)}"
     :bad_form(verb) => {
       similar = forms.filter(form => form.cut(' ').0 == verb)
       "expected {(if similar.is_empty() { forms } else { similar }).join(", or ")}"
@@ -70,13 +72,12 @@ pub fn parse(line: [u8]) -> Statement? fails SyntaxError {
 fn parse_step(words: [Text]) -> Step fails SyntaxError {
   match words {
     ["add", "panel", id, name] => :add_panel(parse_id(id), parse_name(name))
-    ["add", "circuit", id, panel, position] => add_circuit(id, panel, position, "")
-    ["add", "circuit", id, panel, position, label] => add_circuit(id, panel, position, label)
+    ["add", "circuit", id, panel, poles] => add_circuit(id, panel, poles, "")
+    ["add", "circuit", id, panel, poles, label] => add_circuit(id, panel, poles, label)
     ["add", "outlet", id, circuit] => add_outlet(id, circuit, "")
     ["add", "outlet", id, circuit, label] => add_outlet(id, circuit, label)
     ["rename", "panel", id, name] => :rename_panel(parse_id(id), parse_name(name))
-    ["move", "circuit", id, panel, position] =>
-      :move_circuit(parse_id(id), parse_slot(panel, position))
+    ["move", "circuit", id, panel, poles] => :move_circuit(parse_id(id), parse_slot(panel, poles))
     ["move", "outlet", id, circuit] => :move_outlet(parse_id(id), parse_id(circuit))
     ["label", "circuit", id, label] => :label_circuit(parse_id(id), label)
     ["label", "outlet", id, label] => :label_outlet(parse_id(id), label)
@@ -86,8 +87,8 @@ fn parse_step(words: [Text]) -> Step fails SyntaxError {
   }
 }
 
-fn add_circuit(id: Str, panel: Str, position: Str, label: Str) -> Step fails SyntaxError {
-  :add_circuit(parse_id(id), Circuit { slot: parse_slot(panel, position), label })
+fn add_circuit(id: Str, panel: Str, poles: Str, label: Str) -> Step fails SyntaxError {
+  :add_circuit(parse_id(id), Circuit { slot: parse_slot(panel, poles), label })
 }
 
 fn add_outlet(id: Str, circuit: Str, label: Str) -> Step fails SyntaxError {
@@ -105,10 +106,7 @@ fn parse_name(word: Str) -> Text fails SyntaxError {
   name
 }
 
-fn parse_slot(panel: Str, position: Str) -> Slot fails SyntaxError {
-  number = position.parse_digits(10) else fail SyntaxError.bad_position(position)
-  Slot {
-    panel: parse_id(panel),
-    position: Position.of(number) else fail SyntaxError.bad_position(position),
-  }
+fn parse_slot(panel: Str, poles: Str) -> Slot fails SyntaxError {
+  parsed = position.parse(poles) else fail SyntaxError.bad_position(poles)
+  Slot { panel: parse_id(panel), position: parsed }
 }

@@ -2,7 +2,7 @@ fn step_of(line: Str) -> Step? fails SyntaxError {
   if parse(line) is some(:step(step)) { step } else { none }
 }
 
-const slot = Slot { panel: "p", position: 12 }
+const slot = Slot { panel: "p", position: position.whole_space(12) }
 
 test step_of {
   `add panel p "Main house"`    => :add_panel("p", "Main house")
@@ -47,9 +47,9 @@ test "malformed lines are refused" {
   expect parse("commit now") fails :bad_form("commit")
 }
 
-test "a position is a whole number from 1 up" {
-  word = each("0", "-1", "1.5", "1a", "99999999999999999999")
-  expect parse("move circuit c p {word}") fails :bad_position(_)
+test "a word that's no position is refused" {
+  word = each("0", "-1", "1.5", "99999999999999999999", "3/1", "1/4", "1/2/4", "1/3A", "9C")
+  expect parse("{each("add", "move")} circuit c p {word}") fails :bad_position(_)
 }
 
 test "a malformed statement is shown the forms of its verb" {
@@ -160,8 +160,11 @@ fn expect_means(word: Str, text: Str) {
   if unicode.trim(text).is_empty() { return }
 
   expect step_of("add panel {word} A") == :add_panel(text, "A")
-  expect step_of("add circuit {word} {word} 1 {word}")
-    == :add_circuit(text, Circuit { slot: Slot { panel: text, position: 1 }, label: text })
+  expect step_of("add circuit {word} {word} 1 {word}") == :add_circuit(text, Circuit {
+    slot: Slot { panel: text, position: position.whole_space(1) },
+    label: text,
+  })
+
   expect step_of("add outlet {word} {word} {word}")
     == :add_outlet(text, Outlet { circuit: text, label: text })
 }

@@ -1,6 +1,7 @@
 import file_details
 import system { FakeDisk }
 import tasks
+import ./position { whole_space }
 import ./tables { Circuit, Outlet, Slot }
 
 with Fs, Disk, FileInfo, FileControl = FakeDisk.new()
@@ -117,7 +118,10 @@ test "a rewrite keeps each name and label as it was typed" {
   create("db")
   records: List<Step> = [
     :add_panel("P", " Cafe\u{301} "),
-    :add_circuit("C", Circuit { slot: Slot { panel: "P", position: 7 }, label: " Oven " }),
+    :add_circuit("C", Circuit {
+      slot: Slot { panel: "P", position: whole_space(7) },
+      label: " Oven ",
+    }),
     :add_outlet("O", Outlet { circuit: "C", label: " Range " }),
   ]
   _ = open("db").commit(records + List.filled(40, Step.move_outlet("O", "C")))

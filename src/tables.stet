@@ -1,12 +1,17 @@
 // The three tables and their indexes. They may hold clashes and dangling references, as they do
 // partway through a transaction.
 import unicode
+import ./constraints { takes }
 import ./index { Id, Index }
-
-pub type Position = Int where it >= 1
+import ./position { Half, Pole, Position, Space }
 
 // A place for a breaker: one position in one panel.
 pub data Slot { panel: Id, position: Position }
+
+// One space in one panel.
+pub data Place { panel: Id, space: Space }
+
+pub fn Slot.place_of(self, pole: Pole) -> Place { Place { panel: @panel, space: pole.space } }
 
 pub data Circuit { slot: Slot, label: Text }
 pub data Outlet { circuit: Id, label: Text }
@@ -22,7 +27,7 @@ pub type Tables {
   pub readonly circuits: Map<Id, Circuit> = Map(),
   pub readonly outlets: Map<Id, Outlet> = Map(),
   pub readonly panels_by_name: Index<Text> = Index(),
-  pub readonly circuits_by_slot: Index<Slot> = Index(),
+  pub readonly circuits_by_place: Index<Place> = Index(),
   pub readonly circuits_by_panel: Index<Id> = Index(),
   pub readonly outlets_by_circuit: Index<Id> = Index(),
 }
@@ -30,8 +35,9 @@ pub type Tables {
   claim every key: Text, id: Id {
     @panels_by_name.has(key, id) == (@panels.has(id) and @panels[id].name_key == key)
   }
-  claim every slot: Slot, id: Id {
-    @circuits_by_slot.has(slot, id) == (@circuits.has(id) and @circuits[id].slot == slot)
+  claim every place: Place, id: Id {
+    @circuits_by_place.has(place, id)
+      == (@circuits.has(id) and has_pole_in(@circuits[id].slot, place))
   }
   claim every panel: Id, id: Id {
     @circuits_by_panel.has(panel, id) == is_in(@circuits, id, panel)
@@ -39,6 +45,10 @@ pub type Tables {
   claim every circuit: Id, id: Id {
     @outlets_by_circuit.has(circuit, id) == is_on(@outlets, id, circuit)
   }
+
+pub spec fn has_pole_in(slot: Slot, place: Place) -> Bool {
+  slot.panel == place.panel and any pole in slot.position.poles { pole.space == place.space }
+}
 
 pub spec fn is_in(circuits: Map<Id, Circuit>, id: Id, panel: Id) -> Bool {
   circuits.has(id) and circuits[id].slot.panel == panel
@@ -52,6 +62,13 @@ pub fn Tables.new() -> Tables {
   claim result.panels.is_empty() and result.circuits.is_empty() and result.outlets.is_empty()
 
   Tables {}
+}
+
+// Returns the circuits that take one half of a space, alone or with the other half.
+pub fn Tables.circuits_on(self, place: Place, half: Half) -> Set<Id> {
+  claim every id: Id { result.has(id) == takes(self, id, place, half) }
+
+  @circuits_by_place.ids(place).filter(id => @circuits[id].slot.position.takes(place.space, half))
 }
 
 // Adds a panel, or replaces the one that has this id.
@@ -75,13 +92,29 @@ pub fn Tables.put_circuit(edit self, id: Id, take circuit: Circuit) {
   claim identical(@panels, old @panels) and identical(@outlets, old @outlets)
 
   if @circuits.get(id) is some(was) {
-    @circuits_by_slot.remove(was.slot, id)
+    remove_poles(edit @circuits_by_place, was.slot, id)
     @circuits_by_panel.remove(was.slot.panel, id)
   }
 
-  @circuits_by_slot.add(circuit.slot, id)
+  add_poles(edit @circuits_by_place, circuit.slot, id)
   @circuits_by_panel.add(circuit.slot.panel, id)
   @circuits[id] = circuit
+}
+
+fn add_poles(edit index: Index<Place>, slot: Slot, id: Id) {
+  claim every p: Place, i: Id {
+    index.has(p, i) == ((old index).has(p, i) or (i == id and has_pole_in(slot, p)))
+  }
+
+  for pole in slot.position.poles { index.add(slot.place_of(pole), id) }
+}
+
+fn remove_poles(edit index: Index<Place>, slot: Slot, id: Id) {
+  claim every p: Place, i: Id {
+    index.has(p, i) == ((old index).has(p, i) and not (i == id and has_pole_in(slot, p)))
+  }
+
+  for pole in slot.position.poles { index.remove(slot.place_of(pole), id) }
 }
 
 pub fn Tables.put_outlet(edit self, id: Id, take outlet: Outlet) {
@@ -121,7 +154,7 @@ pub fn Tables.delete_circuit(edit self, id: Id) {
   outlets = @outlets_by_circuit.ids(id)
   for outlet in outlets { @delete_outlet(outlet) }
   if @circuits.swap_remove(id) is some(was) {
-    @circuits_by_slot.remove(was.slot, id)
+    remove_poles(edit @circuits_by_place, was.slot, id)
     @circuits_by_panel.remove(was.slot.panel, id)
   }
 }

@@ -1,5 +1,5 @@
-fn circuit_at(panel: Id, position: Position) -> Circuit {
-  Circuit { slot: Slot { panel, position }, label: "" }
+fn circuit_at(panel: Id, space: Space) -> Circuit {
+  Circuit { slot: Slot { panel, position: position.whole_space(space) }, label: "" }
 }
 
 // Panel a has circuits a1 and a2, and panel b has b1. Each circuit has one outlet.
