@@ -19,12 +19,29 @@ table Spacing | edge: Str  | gap: Str {
   hidden      | "\u{200b}" | " \u{ad} "
 }
 
-// A key is a panel's name or a circuit's position. A name may be typed in capitals.
+// Each pole is given by how far it is from the first, and then by any letter.
+table Breaker | poles: Str {
+  single      | "0"
+  upper       | "0A"
+  lower       | "0B"
+  double      | "0 2"
+  adjacent    | "0 1"
+  triple      | "0 1 2"
+  tall        | "0 2 4"
+  inner       | "0B 2A"
+  thin        | "0A 1A 2B"
+}
+
+// No pole is in a later space than this.
+const last_space = 7
+
+// A key is a panel's name or a circuit's first space. A name may be typed in capitals.
 data Row {
   kind: Kind,
   id: Name,
   parent: Name,
   key: Key,
+  breaker: Breaker,
   is_capitals: Bool,
   spacing: Spacing,
   is_labeled: Bool,
@@ -38,10 +55,21 @@ fn Row.is_child_of(self, other: Row) -> Bool {
   @parent == other.id and (@kind, other.kind) is (:circuit, :panel) | (:outlet, :circuit)
 }
 
+fn Row.poles(self) -> List<Text> {
+  @breaker.poles.words().map(pole => "{@key + Int(pole[0] - '0')}{pole[1..]}")
+}
+
+fn Row.position(self) -> Text { @poles().join("/") }
+
+// The halves that a circuit takes, such as 3A and 3B for a pole at 3.
+fn Row.halves(self) -> List<Text> {
+  @poles().flat_map(pole => if pole.size == 1 { ["{pole}A", "{pole}B"] } else { [copy pole] })
+}
+
 fn Row.clashes_with(self, other: Row) -> Bool {
   has_same_key = match @kind {
     :panel => @key == other.key
-    :circuit => @key == other.key and @parent == other.parent
+    :circuit => @parent == other.parent and @halves().any(half => other.halves().has(half))
     :outlet => false
   }
 
@@ -52,7 +80,7 @@ fn Row.clashes_with(self, other: Row) -> Bool {
 fn Row.place(self) -> Text {
   match @kind {
     :panel => "{if @is_capitals { "NAME" } else { "name" }} {@key}"
-    :circuit => "{@parent.name} {@key}"
+    :circuit => "{@parent.name} {@position()}"
     :outlet => "{@parent.name}"
   }
 }
@@ -118,23 +146,38 @@ fn model_faults(rows: [Row]) -> List<Text> {
   faults.sorted()
 }
 
+fn ids_of(rows: [Row]) -> Text { rows.map(row => "{row.id.name}").join(", ") }
+
+// The lines about shared positions that name this circuit first.
+fn model_shares(rows: [Row], circuit: Row) -> List<Text> {
+  neighbors = rows.filter(row => row.kind == :circuit and row.parent == circuit.parent)
+  var lines = List<Text>()
+  for space in 1..=last_space {
+    is_alike = neighbors.all(row => row.halves().has("{space}A") == row.halves().has("{space}B"))
+    for letter in ["A", "B"] {
+      sharing = neighbors.filter(row => row.halves().has("{space}{letter}"))
+      if sharing.size < 2 or sharing[0] != circuit { continue }
+      at = "{space}{if is_alike { "" } else { letter }}"
+      lines.push_unique(
+        "circuits {ids_of(sharing)} share position {at} in panel {circuit.parent.name}"
+      )
+    }
+  }
+
+  lines
+}
+
 // What a refusal has to say: a line for each clash, and then one for each dangling reference.
 fn model_reasons(unsorted: [Row]) -> List<Text> {
   rows = unsorted.sorted_by(row => (Int(row.kind), Int(row.id)))
   var clashes = List<Text>(), dangling = List<Text>()
   for row in rows {
     rivals = rows.filter(other => row.clashes_with(other))
-    if rivals.first() is some(rival) and Int(row.id) < Int(rival.id) {
-      ids = "{row.id.name}, {rivals.map(other => "{other.id.name}").join(", ")}"
-      clashes.push(
-        if row.kind == :panel {
-          "panels {ids} share the name '{row.place()}'"
-        } else {
-          "circuits {ids} share position {row.key} in panel {row.parent.name}"
-        }
-      )
+    if row.kind == :panel and rivals.first() is some(rival) and Int(row.id) < Int(rival.id) {
+      clashes.push("panels {row.id.name}, {ids_of(rivals)} share the name '{row.place()}'")
     }
 
+    if row.kind == :circuit { clashes.append(model_shares(rows, row)) }
     if row.kind != :panel and not rows.any(other => row.is_child_of(other)) {
       parent = "{if row.kind == :circuit { "panel" } else { "circuit" }} {row.parent.name}"
       dangling.push("{row.title()} refers to {parent}, which doesn't exist")
@@ -144,17 +187,31 @@ fn model_reasons(unsorted: [Row]) -> List<Text> {
   clashes + dangling
 }
 
+// What a circuit's schedule has at one pole.
+fn model_pole(rows: [Row], circuit: Row, pole: Str) -> Text {
+  at = circuit.poles().find(pole) else return ""
+  if at > 0 {
+    return "{pole} {circuit.id.name} (see {circuit.position()})\n"
+  }
+
+  var text = "{circuit.position()} {circuit.id.name} {circuit.label()}\n"
+  for outlet in rows.filter(row => row.is_child_of(circuit)).sorted_by(row => Int(row.id)) {
+    text.add("{outlet.id.name} {outlet.label()}\n")
+  }
+
+  text
+}
+
 // Every schedule, apart from its spacing, which report.tests covers.
 fn model_schedules(rows: [Row]) -> Text {
   var text = ""
   for panel in rows.filter(row => row.kind == :panel).sorted_by(row => row.key) {
-    circuits = rows.filter(row => row.is_child_of(panel)).sorted_by(row => row.key)
+    circuits = rows.filter(row => row.is_child_of(panel))
     text.add("\n{panel.place()} (panel {panel.id.name})\n")
     text.add(if circuits.is_empty() { "No circuits\n" } else { "Position Circuit Outlet Label\n" })
-    for circuit in circuits {
-      text.add("{circuit.key} {circuit.id.name} {circuit.label()}\n")
-      for outlet in rows.filter(row => row.is_child_of(circuit)).sorted_by(row => Int(row.id)) {
-        text.add("{outlet.id.name} {outlet.label()}\n")
+    for space in 1..=last_space {
+      for letter in ["", "A", "B"] {
+        for circuit in circuits { text.add(model_pole(rows, circuit, "{space}{letter}")) }
       }
     }
   }
@@ -193,6 +250,7 @@ fn first_actions() -> List<Action> {
       id: :a,
       parent: :a,
       key: 1,
+      breaker: :single,
       is_capitals: true,
       spacing: :plain,
       is_labeled: true,
@@ -203,6 +261,7 @@ fn first_actions() -> List<Action> {
       id: :b,
       parent: :b,
       key: 2,
+      breaker: :single,
       is_capitals: false,
       spacing: :plain,
       is_labeled: false,
@@ -276,4 +335,42 @@ test "two sessions that take turns leave files that agree with the model" (turns
     expect real_lines(session.database) == real_lines(reopened.database)
     expect session.head.commits == commits and reopened.head == session.head
   }
+}
+
+// Drawn actions seldom put this many circuits in one panel.
+test "any three breakers in a panel are judged and printed as the model says" (
+  breakers: [(Key, Breaker); 3],
+) {
+  var rows = List<Row>(), steps = List<Step>()
+  panel = Row {
+    kind: :panel,
+    id: :a,
+    parent: :a,
+    key: 1,
+    breaker: :single,
+    is_capitals: false,
+    spacing: :plain,
+    is_labeled: true,
+  }
+
+  circuits = List.filled_by(3, i => Row {
+    ..panel,
+    kind: :circuit,
+    id: Name.all[i],
+    key: breakers[i].0,
+    breaker: breakers[i].1,
+  })
+
+  for row in [panel] + circuits {
+    steps.push(step_of(act(edit rows, :add(row)) else panic("an id is taken")))
+  }
+
+  real = Database().transact(steps) catch refusal {
+    expect report.reasons(refusal, []) == model_reasons(rows)
+    expect real_faults(refusal) == model_faults(rows)
+    return
+  }
+
+  expect model_faults(rows).is_empty()
+  expect without_spacing(report.schedules(real)) == without_spacing(model_schedules(rows))
 }
