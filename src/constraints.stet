@@ -35,10 +35,17 @@ pub spec fn lacks_circuit(tables: Tables, outlet: Id) -> Bool {
   tables.outlets.has(outlet) and not tables.circuits.has(tables.outlets[outlet].circuit)
 }
 
-// There's no clash and no dangling reference.
+pub spec fn is_outside(tables: Tables, circuit: Id) -> Bool {
+  tables.circuits.get(circuit) is some(found)
+    and tables.sizes.get(found.slot.panel) is some(size)
+    and any pole in found.slot.position.poles { pole.space > size }
+}
+
+// There's no clash, no dangling reference and no pole beyond its panel's size.
 pub spec fn is_sound(tables: Tables) -> Bool {
   (every a: Id, b: Id { not share_name(tables, a, b) })
     and (every a: Id, b: Id { not share_half(tables, a, b) })
     and (every circuit: Id { not lacks_panel(tables, circuit) })
     and (every outlet: Id { not lacks_circuit(tables, outlet) })
+    and (every circuit: Id { not is_outside(tables, circuit) })
 }

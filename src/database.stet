@@ -1,11 +1,13 @@
 // Transactions in memory. A Database never breaks a constraint, and the only way to change one is
 // through a Draft, which may break any of them until it commits.
-import ./constraints { both_take, is_sound, lacks_circuit, lacks_panel, share_name, share_half }
+import ./constraints {
+  both_take, is_outside, is_sound, lacks_circuit, lacks_panel, share_name, share_half,
+}
 import ./index { Id, has_several }
 import ./meaning { Records, no_records }
 import ./position { Half }
 import ./steps { Step, Target }
-import ./tables { Circuit, Outlet, Panel, Place, Tables }
+import ./tables { Circuit, Outlet, Panel, PanelSize, Place, Tables }
 
 pub type Database { pub readonly tables: Tables }
   claim is_sound(@tables)
@@ -16,8 +18,9 @@ pub fn Database.new() -> Database {
   Database { tables: Tables() }
 }
 
+// How many steps `as_steps` gives. A panel's size counts, since it takes a step of its own.
 pub fn Database.record_count(self) -> Int {
-  @tables.panels.size + @tables.circuits.size + @tables.outlets.size
+  @tables.panels.size + @tables.sizes.size + @tables.circuits.size + @tables.outlets.size
 }
 
 // Returns a transaction that makes this database from an empty one.
@@ -33,12 +36,26 @@ pub fn Database.as_steps(self) -> List<Step> {
       made.panel_names.get(p) == if _rest.has(p) { none } else { @tables.panels.get(p)?.name }
     }
 
-    invariant made.circuits.is_empty() and made.outlets.is_empty()
+    invariant made.sizes.is_empty() and made.circuits.is_empty() and made.outlets.is_empty()
 
     steps.push(:add_panel(id, panel.name))
   }
 
   spec with_panels = no_records().after(steps)
+  for id, size in @tables.sizes {
+    spec made = no_records().after(steps)
+
+    invariant no_records().allow_all(steps)
+    invariant every p: Id {
+      made.sizes.get(p) == if _rest.has(p) { none } else { @tables.sizes.get(p) }
+    }
+
+    invariant identical(made, Records { ..with_panels, sizes: made.sizes })
+
+    steps.push(:size_panel(id, size))
+  }
+
+  spec with_sizes = no_records().after(steps)
   for id, circuit in @tables.circuits {
     spec made = no_records().after(steps)
 
@@ -47,7 +64,7 @@ pub fn Database.as_steps(self) -> List<Step> {
       made.circuits.get(c) == if _rest.has(c) { none } else { @tables.circuits.get(c) }
     }
 
-    invariant identical(made, Records { ..with_panels, circuits: made.circuits })
+    invariant identical(made, Records { ..with_sizes, circuits: made.circuits })
 
     steps.push(:add_circuit(id, circuit))
   }
@@ -76,6 +93,7 @@ pub data Faults {
   clashing_circuits: Set<Id>,
   dangling_circuits: Set<Id>,
   dangling_outlets: Set<Id>,
+  outside_circuits: Set<Id>,
 }
 
 // Every record that's at fault is named, and no other.
@@ -88,6 +106,7 @@ pub spec fn Faults.is_exact(self) -> Bool {
     })
     and (every id: Id { @dangling_circuits.has(id) == lacks_panel(@tables, id) })
     and (every id: Id { @dangling_outlets.has(id) == lacks_circuit(@tables, id) })
+    and (every id: Id { @outside_circuits.has(id) == is_outside(@tables, id) })
 }
 
 pub type Refusal =
@@ -162,6 +181,7 @@ pub fn Database.transact(take self, steps: [Step]) -> Database fails Refusal {
 type Draft {
   tables: Tables,
   written_names: Set<Text> = Set(),
+  sized_panels: Set<Id> = Set(),
   written_places: Set<Place> = Set(),
   written_circuits: Set<Id> = Set(),
   written_outlets: Set<Id> = Set(),
@@ -178,6 +198,11 @@ type Draft {
   }
   claim every id: Id {
     if lacks_circuit(@tables, id) { @written_outlets.has(id) }
+  }
+  claim every id: Id {
+    if is_outside(@tables, id) {
+      @written_circuits.has(id) or @sized_panels.has(@tables.circuits[id].slot.panel)
+    }
   }
 
 fn has_record(tables: Tables, target: Target) -> Bool {
@@ -213,6 +238,7 @@ fn Draft.apply(edit self, index: Size, step: Step) fails Refusal {
 
   match step {
     :add_panel(id, name) | :rename_panel(id, name) => @put_panel(id, Panel(name))
+    :size_panel(id, size) => @set_size(id, size)
     :add_circuit(id, circuit) => @put_circuit(id, circuit)
     :add_outlet(id, outlet) => @put_outlet(id, outlet)
     :move_circuit(id, slot) => @put_circuit(id, Circuit { ..@tables.circuits[id], slot })
@@ -228,6 +254,13 @@ fn Draft.apply(edit self, index: Size, step: Step) fails Refusal {
 fn Draft.put_panel(edit self, id: Id, take panel: Panel) {
   @written_names.add(panel.name_key)
   @tables.put_panel(id, panel)
+}
+
+fn Draft.set_size(edit self, id: Id, size: PanelSize?) {
+  require @tables.panels.has(id)
+
+  @sized_panels.add(id)
+  @tables.set_size(id, size)
 }
 
 fn Draft.put_circuit(edit self, id: Id, take circuit: Circuit) {
@@ -252,6 +285,7 @@ fn Draft.commit(take self) -> Database fails Refusal {
     clashing_circuits: @clashing_circuits(),
     dangling_circuits: @dangling_circuits(),
     dangling_outlets: @dangling_outlets(),
+    outside_circuits: @outside_circuits(),
     tables: take @tables,
   }
 
@@ -267,10 +301,12 @@ fn Faults.is_empty(self) -> Bool {
   prove if @clashing_circuits.size > 0 { @clashing_circuits.has(@clashing_circuits.key_at(0)) }
   prove if @dangling_circuits.size > 0 { @dangling_circuits.has(@dangling_circuits.key_at(0)) }
   prove if @dangling_outlets.size > 0 { @dangling_outlets.has(@dangling_outlets.key_at(0)) }
+  prove if @outside_circuits.size > 0 { @outside_circuits.has(@outside_circuits.key_at(0)) }
   @clashing_panels.is_empty()
     and @clashing_circuits.is_empty()
     and @dangling_circuits.is_empty()
     and @dangling_outlets.is_empty()
+    and @outside_circuits.is_empty()
 }
 
 fn Draft.clashing_panels(self) -> Set<Id> {
@@ -313,6 +349,26 @@ fn Draft.dangling_outlets(self) -> Set<Id> {
   })
 }
 
+fn Draft.outside_circuits(self) -> Set<Id> {
+  claim every id: Id { result.has(id) == is_outside(@tables, id) }
+
+  var found = @written_circuits.filter(id => overruns(@tables, id))
+  for panel in @sized_panels {
+    if not @tables.sizes.has(panel) { continue }  // It may have any number of circuits.
+    found.add_all(@tables.circuits_by_panel.ids(panel).filter(id => overruns(@tables, id)))
+  }
+
+  found
+}
+
+fn overruns(tables: Tables, id: Id) -> Bool {
+  claim result == is_outside(tables, id)
+
+  tables.circuits.get(id) is some(circuit)
+    and tables.sizes.get(circuit.slot.panel) is some(size)
+    and not circuit.slot.position.fits(size)
+}
+
 // The steps of `as_steps` are accepted, and give the same records back.
 pub proof fn as_steps_reads_back(database: Database) {
   claim Database().transact(database.as_steps()) returns again
@@ -332,6 +388,7 @@ pub proof fn commits_replay_as_one(earlier: List<Step>, later: List<Step>, both:
 spec fn has_same_records(a: Tables, b: Tables) -> Bool {
   every id: Id {
     a.panels.get(id)?.name == b.panels.get(id)?.name
+      and a.sizes.get(id) == b.sizes.get(id)
       and a.circuits.get(id) == b.circuits.get(id)
       and a.outlets.get(id) == b.outlets.get(id)
   }

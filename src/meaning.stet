@@ -3,22 +3,24 @@
 import ./constraints { is_sound }
 import ./index { Id }
 import ./steps { Step }
-import ./tables { Circuit, Outlet, Tables }
+import ./tables { Circuit, Outlet, PanelSize, Tables }
 
 // All that the user has entered.
 pub spec data Records {
   panel_names: SpecMap<Id, Text>,
+  sizes: SpecMap<Id, PanelSize>,
   circuits: SpecMap<Id, Circuit>,
   outlets: SpecMap<Id, Outlet>,
 }
 
 pub spec fn no_records() -> Records {
-  Records { panel_names: SpecMap(), circuits: SpecMap(), outlets: SpecMap() }
+  Records { panel_names: SpecMap(), sizes: SpecMap(), circuits: SpecMap(), outlets: SpecMap() }
 }
 
 // The tables hold these records, and no others.
 pub spec fn Records.are_in(self, tables: Tables) -> Bool {
   (every id: Id { @panel_names.get(id) == tables.panels.get(id)?.name })
+    and (every id: Id { @sizes.get(id) == tables.sizes.get(id) })
     and (every id: Id { @circuits.get(id) == tables.circuits.get(id) })
     and (every id: Id { @outlets.get(id) == tables.outlets.get(id) })
 }
@@ -29,7 +31,7 @@ pub spec fn Records.allow(self, step: Step) -> Bool {
     :add_panel(id, _) => not @panel_names.has(id)
     :add_circuit(id, _) => not @circuits.has(id)
     :add_outlet(id, _) => not @outlets.has(id)
-    :rename_panel(id, _) | :delete(:panel, id) => @panel_names.has(id)
+    :rename_panel(id, _) | :size_panel(id, _) | :delete(:panel, id) => @panel_names.has(id)
     :move_circuit(id, _) | :label_circuit(id, _) | :delete(:circuit, id) => @circuits.has(id)
     :move_outlet(id, _) | :label_outlet(id, _) | :delete(:outlet, id) => @outlets.has(id)
   }
@@ -41,6 +43,8 @@ pub spec fn Records.after_step(self, step: Step) -> Records {
       ..self,
       panel_names: @panel_names.with_entry(id, name),
     }
+    :size_panel(id, some(size)) => Records { ..self, sizes: @sizes.with_entry(id, size) }
+    :size_panel(id, none) => Records { ..self, sizes: @sizes.without(id) }
     :add_circuit(id, circuit) => @with_circuit(id, circuit)
     :add_outlet(id, outlet) => @with_outlet(id, outlet)
     :move_circuit(id, slot) if @circuits.get(id) is some(was) =>
@@ -53,6 +57,7 @@ pub spec fn Records.after_step(self, step: Step) -> Records {
       @with_outlet(id, Outlet { circuit: was.circuit, label })
     :delete(:panel, id) => Records {
       panel_names: @panel_names.without(id),
+      sizes: @sizes.without(id),
       circuits: @circuits.filter((_, circuit) => circuit.slot.panel != id),
       outlets: @outlets.filter((_, outlet) => @circuits.get(outlet.circuit)?.slot.panel != id),
     }

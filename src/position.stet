@@ -28,6 +28,8 @@ pub fn Position.takes(self, space: Space, half: Half) -> Bool {
   @poles.any(pole => pole.space == space and (pole.half is none or pole.half == half))
 }
 
+pub fn Position.fits(self, size: Int) -> Bool { @poles.all(pole => pole.space <= size) }
+
 // Poles go by space, A before B.
 pub fn Pole.order(self) -> (Int, Bool) { (@space, @half == :b) }
 

@@ -76,7 +76,7 @@ pub fn reasons(refusal: Refusal, step_lines: [Int]) -> List<Text> {
 fn title(target: Target) -> Text { "{target.kind.name} {shlex.quote(target.id)}" }
 
 fn fault_lines(faults: Faults) -> List<Text> {
-  // Every clash and every dangling reference has its line, and there are no other lines.
+  // Every fault has its line, and there are no other lines.
   claim every _, ids in panel_clashes(faults) { result.has(panel_clash_line(faults.tables, ids)) }
   claim every clash in circuit_clashes(faults) { result.has(circuit_clash_line(clash)) }
   claim every id in faults.dangling_circuits {
@@ -84,17 +84,20 @@ fn fault_lines(faults: Faults) -> List<Text> {
   }
 
   claim every id in faults.dangling_outlets { result.has(dangling_outlet_line(faults.tables, id)) }
+  claim every id in faults.outside_circuits { result.has(outside_line(faults.tables, id)) }
   claim result.size
     == panel_clashes(faults).size
       + circuit_clashes(faults).size
       + faults.dangling_circuits.size
       + faults.dangling_outlets.size
+      + faults.outside_circuits.size
 
   tables = faults.tables
   panel_clashes(faults).map((_, ids) => panel_clash_line(tables, ids))
     + circuit_clashes(faults).map(clash => circuit_clash_line(clash))
     + in_order(faults.dangling_circuits).map(id => dangling_circuit_line(tables, id))
     + in_order(faults.dangling_outlets).map(id => dangling_outlet_line(tables, id))
+    + in_order(faults.outside_circuits).map(id => outside_line(tables, id))
 }
 
 fn panel_clashes(faults: Faults) -> Map<Text, List<Id>> {
@@ -159,6 +162,14 @@ fn dangling_outlet_line(tables: Tables, id: Id) -> Text {
   circuit = shlex.quote(tables.outlets[id].circuit)
   "outlet {shlex.quote(id)} refers to circuit {circuit}, which doesn't exist"
 }
+
+fn outside_line(tables: Tables, id: Id) -> Text {
+  slot = tables.circuits[id].slot
+  panel = "panel {shlex.quote(slot.panel)}, which has {spaces(tables.sizes[slot.panel])}"
+  "circuit {shlex.quote(id)} at {slot.position.text()} is outside {panel}"
+}
+
+fn spaces(count: Int) -> Text { count.with_noun("space", "spaces") }
 
 fn in_order(ids: Set<Id>) -> List<Id> {
   claim result.size == ids.size and every id: Id { result.has(id) == ids.has(id) }

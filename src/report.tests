@@ -179,3 +179,38 @@ test "a move gives up all of a circuit's poles, and so does a delete" {
     each("move circuit range main 2", "move circuit range outside 1/3/5", "delete circuit range")
   expect reasons_for("{start}add circuit ev main 1/3/5\n{leave}") == []
 }
+
+test "each circuit that's outside its panel gets a line, after the other faults" {
+  text = """
+    size panel main 9
+    size panel outside 1
+    add circuit 'e v' main 8/10
+    add circuit fan outside 2B
+    add outlet lamp attic
+    """
+  expect reasons_for(text) == [
+    "circuits 'e v', oven share position 10 in panel main",
+    "outlet lamp refers to circuit attic, which doesn't exist",
+    "circuit 'e v' at 8/10 is outside panel main, which has 9 spaces",
+    "circuit fan at 2B is outside panel outside, which has 1 space",
+    "circuit oven at 10 is outside panel main, which has 9 spaces",
+  ]
+}
+
+test "only the size that a panel ends with is judged" {
+  start = "size panel main 10\nadd circuit far main 420\n"
+  ending = each(
+    "size panel main 420",
+    "size panel main none",
+    "move circuit far main 1",
+    "delete panel main\nadd panel main New\nadd circuit far main 420",
+  )
+  expect reasons_for(start + ending) == []
+  expect reasons_for(start + "rename panel main New")
+    == ["circuit far at 420 is outside panel main, which has 10 spaces"]
+}
+
+test "a panel can't be sized ahead of being added" {
+  expect reasons_for("size panel shed {each("6", "none")}\nadd panel shed Shed")
+    == ["panel shed doesn't exist (line 11)"]
+}

@@ -6,7 +6,7 @@ import ./names
 import ./position
 import ./quoting
 import ./steps { Kind, Step }
-import ./tables { Circuit, Outlet, Slot }
+import ./tables { Circuit, Outlet, PanelSize, Slot }
 
 pub type Statement = step(Step) | commit | rollback
 
@@ -18,6 +18,7 @@ pub type SyntaxError =
   | blank_id
   | blank_name
   | bad_position(Text)
+  | bad_size(Text)
   | bad_form(verb: Text)
 
 const forms: List<Text> = [
@@ -25,6 +26,7 @@ const forms: List<Text> = [
   "add circuit ID PANEL POSITION [LABEL]",
   "add outlet ID CIRCUIT [LABEL]",
   "rename panel ID NAME",
+  "size panel ID SPACES|none",
   "move circuit ID PANEL POSITION",
   "move outlet ID CIRCUIT",
   "label circuit|outlet ID LABEL",
@@ -43,6 +45,7 @@ pub fn SyntaxError.message(self) -> Text {
     :blank_name => "a panel's name can't be blank"
     :bad_position(word) =>
       "expected a position such as 7, 1/3, 1/2/3, 9A or 9B/11A, not {shlex.quote(word)}"
+    :bad_size(word) => "a size is from 1 to 999 spaces, or none, not {shlex.quote(word)}"
     :bad_form(verb) => {
       similar = forms.filter(form => form.cut(' ').0 == verb)
       "expected {(if similar.is_empty() { forms } else { similar }).join(", or ")}"
@@ -77,6 +80,7 @@ fn parse_step(words: [Text]) -> Step fails SyntaxError {
     ["add", "outlet", id, circuit] => add_outlet(id, circuit, "")
     ["add", "outlet", id, circuit, label] => add_outlet(id, circuit, label)
     ["rename", "panel", id, name] => :rename_panel(parse_id(id), parse_name(name))
+    ["size", "panel", id, size] => :size_panel(parse_id(id), parse_size(size))
     ["move", "circuit", id, panel, poles] => :move_circuit(parse_id(id), parse_slot(panel, poles))
     ["move", "outlet", id, circuit] => :move_outlet(parse_id(id), parse_id(circuit))
     ["label", "circuit", id, label] => :label_circuit(parse_id(id), label)
@@ -104,6 +108,13 @@ fn parse_name(word: Str) -> Text fails SyntaxError {
   name = names.tidy(word)
   if name.is_empty() { fail SyntaxError.blank_name }
   name
+}
+
+fn parse_size(word: Str) -> PanelSize? fails SyntaxError {
+  if word == "none" { return none }
+  number = word.parse_digits(10) else fail SyntaxError.bad_size(word)
+  size = PanelSize.of(number) else fail SyntaxError.bad_size(word)
+  size
 }
 
 fn parse_slot(panel: Str, poles: Str) -> Slot fails SyntaxError {

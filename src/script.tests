@@ -52,6 +52,16 @@ test "a word that's no position is refused" {
   expect parse("{each("add", "move")} circuit c p {word}") fails :bad_position(_)
 }
 
+test "a size is from 1 to 999 spaces, or none" {
+  (word, size) = each(("1", 1), ("042", 42), ("999", 999))
+  expect step_of("size panel p {word}") == :size_panel("p", size)
+  expect step_of("size panel p none") == :size_panel("p", none)
+
+  wrong = each("0", "1000", "-1", "+6", "6A", "1.5", "''", "None", "99999999999999999999")
+  expect parse("size panel p {wrong}") fails :bad_size(_)
+  expect parse(each("size panel p", "size circuit c 6")) fails :bad_form("size")
+}
+
 test "a malformed statement is shown the forms of its verb" {
   expect SyntaxError.bad_form("move").message()
     == "expected move circuit ID PANEL POSITION, or move outlet ID CIRCUIT"

@@ -1,7 +1,7 @@
 // The changes that a transaction is made of.
 import bytes { Bytes }
 import ./index { Id }
-import ./tables { Circuit, Outlet, Slot }
+import ./tables { Circuit, Outlet, PanelSize, Slot }
 
 pub type Kind = panel | circuit | outlet
 
@@ -10,6 +10,7 @@ pub type Step =
   | add_circuit(id: Id, Circuit)
   | add_outlet(id: Id, Outlet)
   | rename_panel(id: Id, name: Text)
+  | size_panel(id: Id, size: PanelSize?)
   | move_circuit(id: Id, Slot)
   | move_outlet(id: Id, circuit: Id)
   | label_circuit(id: Id, label: Text)
@@ -24,7 +25,7 @@ pub data Target { kind: Kind, id: Id }
 
 pub fn Step.target(self) -> Target {
   match self {
-    :add_panel(id, _) | :rename_panel(id, _) => Target { kind: :panel, id }
+    :add_panel(id, _) | :rename_panel(id, _) | :size_panel(id, _) => Target { kind: :panel, id }
     :add_circuit(id, _) | :move_circuit(id, _) | :label_circuit(id, _) => Target {
       kind: :circuit,
       id,

@@ -128,6 +128,24 @@ test "a rewrite keeps each name and label as it was typed" {
   expect layout.decode_steps(io.read("db/log.1")) == records
 }
 
+test "a rewrite keeps sizes, and doesn't take them for history" {
+  create("db")
+  panels = List.filled_by(100, i => Step.add_panel("p{i}", "p{i}"))
+  records = panels + panels.map(step => Step.size_panel(step.target().id, 42))
+  store = open("db").commit(records + List.filled(300, Step.size_panel("p0", 42)))
+  expect layout.decode_steps(io.read("db/log.1")) == records
+  expect store.logged_steps == records.size
+
+  expect store.commit(List.filled(200, Step.size_panel("p0", 6))).head.generation == 1
+}
+
+test "a log that has a pole beyond its panel's size is refused, even with the right checksum" {
+  store = store_with_panel().commit([:size_panel("a", 6)])
+  circuit = Circuit { slot: Slot { panel: "a", position: whole_space(7) }, label: "" }
+  save_head("db", append("db", store.head, [:add_circuit("c", circuit)], none).0)
+  expect open("db") fails :damaged("log.0 breaks a constraint")
+}
+
 test "a store can be rewritten at its first commit, and down to nothing" {
   create("db")
   churn = List.filled(40, Step.rename_panel("a", "z"))

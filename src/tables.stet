@@ -1,9 +1,12 @@
-// The three tables and their indexes. They may hold clashes and dangling references, as they do
+// The tables and their indexes. They may hold clashes and dangling references, as they do
 // partway through a transaction.
 import unicode
 import ./constraints { takes }
 import ./index { Id, Index }
 import ./position { Half, Pole, Position, Space }
+
+// How many spaces a panel has.
+pub type PanelSize = Int where 1 <= it <= 999
 
 // A place for a breaker: one position in one panel.
 pub data Slot { panel: Id, position: Position }
@@ -24,6 +27,7 @@ pub fn Panel.new(name: Str) -> Panel { Panel { name, name_key: unicode.name_key(
 
 pub type Tables {
   pub readonly panels: Map<Id, Panel> = Map(),
+  pub readonly sizes: Map<Id, PanelSize> = Map(),
   pub readonly circuits: Map<Id, Circuit> = Map(),
   pub readonly outlets: Map<Id, Outlet> = Map(),
   pub readonly panels_by_name: Index<Text> = Index(),
@@ -31,6 +35,9 @@ pub type Tables {
   pub readonly circuits_by_panel: Index<Id> = Index(),
   pub readonly outlets_by_circuit: Index<Id> = Index(),
 }
+  claim every id: Id {
+    if @sizes.has(id) { @panels.has(id) }
+  }
   // Each index lists exactly the records that have each key.
   claim every key: Text, id: Id {
     @panels_by_name.has(key, id) == (@panels.has(id) and @panels[id].name_key == key)
@@ -60,6 +67,7 @@ pub spec fn is_on(outlets: Map<Id, Outlet>, id: Id, circuit: Id) -> Bool {
 
 pub fn Tables.new() -> Tables {
   claim result.panels.is_empty() and result.circuits.is_empty() and result.outlets.is_empty()
+  claim result.sizes.is_empty()
 
   Tables {}
 }
@@ -78,10 +86,23 @@ pub fn Tables.put_panel(edit self, id: Id, take panel: Panel) {
   }
 
   claim identical(@circuits, old @circuits) and identical(@outlets, old @outlets)
+  claim identical(@sizes, old @sizes)
 
   if @panels.get(id) is some(was) { @panels_by_name.remove(was.name_key, id) }
   @panels_by_name.add(panel.name_key, id)
   @panels[id] = panel
+}
+
+pub fn Tables.set_size(edit self, id: Id, size: PanelSize?) {
+  require @panels.has(id)
+  claim every p: Id {
+    @sizes.get(p) == if p == id { size } else { (old @sizes).get(p) }
+  }
+
+  claim identical(@panels, old @panels)
+  claim identical(@circuits, old @circuits) and identical(@outlets, old @outlets)
+
+  if size is some(spaces) { @sizes[id] = spaces } else { _ = @sizes.swap_remove(id) }
 }
 
 pub fn Tables.put_circuit(edit self, id: Id, take circuit: Circuit) {
@@ -90,6 +111,7 @@ pub fn Tables.put_circuit(edit self, id: Id, take circuit: Circuit) {
   }
 
   claim identical(@panels, old @panels) and identical(@outlets, old @outlets)
+  claim identical(@sizes, old @sizes)
 
   if @circuits.get(id) is some(was) {
     remove_poles(edit @circuits_by_place, was.slot, id)
@@ -123,6 +145,7 @@ pub fn Tables.put_outlet(edit self, id: Id, take outlet: Outlet) {
   }
 
   claim identical(@panels, old @panels) and identical(@circuits, old @circuits)
+  claim identical(@sizes, old @sizes)
 
   if @outlets.get(id) is some(was) { @outlets_by_circuit.remove(was.circuit, id) }
   @outlets_by_circuit.add(outlet.circuit, id)
@@ -135,6 +158,7 @@ pub fn Tables.delete_outlet(edit self, id: Id) {
   }
 
   claim identical(@panels, old @panels) and identical(@circuits, old @circuits)
+  claim identical(@sizes, old @sizes)
 
   if @outlets.swap_remove(id) is some(was) { @outlets_by_circuit.remove(was.circuit, id) }
 }
@@ -149,7 +173,7 @@ pub fn Tables.delete_circuit(edit self, id: Id) {
     @outlets.get(o) == if is_on(old @outlets, o, id) { none } else { (old @outlets).get(o) }
   }
 
-  claim identical(@panels, old @panels)
+  claim identical(@panels, old @panels) and identical(@sizes, old @sizes)
 
   outlets = @outlets_by_circuit.ids(id)
   for outlet in outlets { @delete_outlet(outlet) }
@@ -159,10 +183,14 @@ pub fn Tables.delete_circuit(edit self, id: Id) {
   }
 }
 
-// Deletes a panel, its circuits and their outlets, and nothing else.
+// Deletes a panel, its size, its circuits and their outlets, and nothing else.
 pub fn Tables.delete_panel(edit self, id: Id) {
   claim every p: Id {
     @panels.get(p) == if p == id { none } else { (old @panels).get(p) }
+  }
+
+  claim every p: Id {
+    @sizes.get(p) == if p == id { none } else { (old @sizes).get(p) }
   }
 
   claim every c: Id {
@@ -187,5 +215,6 @@ pub fn Tables.delete_panel(edit self, id: Id) {
     @delete_circuit(circuit)
   }
 
+  _ = @sizes.swap_remove(id)
   if @panels.swap_remove(id) is some(was) { @panels_by_name.remove(was.name_key, id) }
 }
