@@ -27,32 +27,69 @@ fn panel_named(database: Database, name: Str) -> Id? {
   named.first()
 }
 
-// Returns a row for each pole in one panel. A circuit's first pole is followed by its outlets.
+// Returns one panel's heading and its rows.
 pub fn schedule(database: Database, panel: Id) -> Text {
   require database.tables.panels.has(panel)
 
   tables = database.tables
-  poles = tables.circuits_by_panel.ids(panel)
-    .into_list()
-    .flat_map(id => tables.circuits[id].slot.position.poles.map(pole => (pole, copy id)))
+  entries = entries_of(tables, panel)
+  var heading = "{tables.panels[panel].name} (panel {panel})"
+  if tables.sizes.get(panel) is some(size) {
+    wholly_free = entries.count(entry => entry.circuit is none and entry.pole.half is none)
+    heading.add(", {spaces(size)}, {wholly_free} free")
+  }
 
   var rows: List<List<Text>> = [["Position", "Circuit", "Outlet", "Label"]]
-  for (pole, id) in poles.sorted_by(((pole, _)) => pole.order()) {
-    circuit = tables.circuits[id]
-    whole = circuit.slot.position.text()
-    if pole != circuit.slot.position.poles[0] {
-      rows.push([pole.text(), id, "", "(see {whole})"])
-      continue
-    }
+  for entry in entries { add_rows(edit rows, tables, entry) }
 
-    rows.push([whole, id, "", circuit.label])
-    for outlet in tables.outlets_by_circuit.ids(id).into_list().sorted() {
-      rows.push(["", "", outlet, tables.outlets[outlet].label])
+  body = if entries.is_empty() { "No circuits\n" } else { unicode.format_table(rows, [:right]) }
+  "{heading}\n{body}"
+}
+
+// One of a circuit's poles, or else a space or a half that's free.
+data Entry { pole: Pole, circuit: Id? }
+
+fn entries_of(tables: Tables, panel: Id) -> List<Entry> {
+  var entries = free_poles(tables, panel).map(pole => Entry { pole, circuit: none })
+  for id in tables.circuits_by_panel.ids(panel) {
+    for pole in tables.circuits[id].slot.position.poles {
+      entries.push(Entry { pole, circuit: id })
     }
   }
 
-  body = if rows.size == 1 { "No circuits\n" } else { unicode.format_table(rows, [:right]) }
-  "{tables.panels[panel].name} (panel {panel})\n{body}"
+  entries.sorted_by(entry => entry.pole.order())
+}
+
+// Returns each space that's free, and the free half of each that's half taken.
+fn free_poles(tables: Tables, panel: Id) -> List<Pole> {
+  size = tables.sizes.get(panel) else return []
+  var free = List<Pole>()
+  for space in 1..size + 1 {
+    place = Place { panel, space }
+    match (tables.circuits_on(place, :a).is_empty(), tables.circuits_on(place, :b).is_empty()) {
+      (true, true) => free.push(Pole { space })
+      (true, false) => free.push(Pole { space, half: :a })
+      (false, true) => free.push(Pole { space, half: :b })
+      (false, false) => {}
+    }
+  }
+
+  free
+}
+
+// A circuit and its outlets are listed at its first pole, and its later poles point back there.
+fn add_rows(edit rows: List<List<Text>>, tables: Tables, entry: Entry) {
+  id = entry.circuit else return rows.push([entry.pole.text(), "", "", "(free)"])
+  circuit = tables.circuits[id]
+  whole = circuit.slot.position.text()
+  if entry.pole != circuit.slot.position.poles[0] {
+    return rows.push([entry.pole.text(), id, "", "(see {whole})"])
+  }
+
+  rows.push([whole, id, "", circuit.label])
+  for outlet in tables.outlets_by_circuit.ids(id).into_list().sorted() {
+    rows.push(["", "", outlet, tables.outlets[outlet].label])
+  }
 }
 
 pub fn totals(database: Database) -> Text {

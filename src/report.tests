@@ -214,3 +214,31 @@ test "a panel can't be sized ahead of being added" {
   expect reasons_for("size panel shed {each("6", "none")}\nadd panel shed Shed")
     == ["panel shed doesn't exist (line 11)"]
 }
+
+test "a panel with a size shows where there's room, even if it has no circuits" {
+  text = """
+    add panel shed Shed
+    size panel shed 1
+    size panel outside 4
+    add circuit pump outside 1B/3A
+    add circuit fan outside 3B
+    add circuit saw outside 4A
+    delete panel main
+    """
+  expect schedules(house().transact(steps_of(text))) == """
+    barn (panel outside), 4 spaces, 1 free
+    Position  Circuit  Outlet  Label
+          1A                   (free)
+       1B/3A  pump
+           2                   (free)
+          3A  pump             (see 1B/3A)
+          3B  fan
+          4A  saw
+          4B                   (free)
+
+    Shed (panel shed), 1 space, 1 free
+    Position  Circuit  Outlet  Label
+           1                   (free)
+
+    """
+}
