@@ -35,6 +35,8 @@ table Breaker | poles: Str {
 // No pole is in a later space than this.
 const last_space = 7
 
+type Spaces = Int where 1 <= it <= last_space
+
 // A key is a panel's name or a circuit's first space. A name may be typed in capitals.
 data Row {
   kind: Kind,
@@ -45,9 +47,10 @@ data Row {
   is_capitals: Bool,
   spacing: Spacing,
   is_labeled: Bool,
+  spaces: Spaces? = none,
 }
 
-type Action = add(Row) | move(Row) | label(Row) | delete(Row) | commit
+type Action = add(Row) | move(Row) | label(Row) | size(Name, Spaces?) | delete(Row) | commit
 
 fn Row.is_same_record(self, other: Row) -> Bool { @kind == other.kind and @id == other.id }
 
@@ -96,7 +99,22 @@ fn Row.label(self) -> Str {
   if @is_labeled and @kind != :panel { `Al's/Jo's` } else { "" }
 }
 
-fn Row.line(self) -> Text { "{@title()} {@place()} {@label()}" }
+fn size_word(spaces: Int?) -> Text { spaces.map(count => "{count}") else "none" }
+
+fn in_spaces(count: Int) -> Text {
+  if count == 1 { "1 space" } else { "{count} spaces" }
+}
+
+fn Row.line(self) -> Text {
+  "{@title()} {@place()} {if @kind == :panel { size_word(@spaces) } else { @label() }}"
+}
+
+// Returns the size of a circuit's panel, if the circuit goes past it.
+fn Row.outgrown_size(self, rows: [Row]) -> Int? {
+  if @kind != :circuit { return none }
+  spaces = try rows.first_where(row => @is_child_of(row))?.spaces
+  if @halves().any(half => Int(half[0] - '0') > spaces) { spaces } else { none }
+}
 
 fn remove_with_children(edit rows: List<Row>, parent: Row) {
   rows.retain(row => not row.is_same_record(parent))
@@ -111,12 +129,12 @@ fn act(edit rows: List<Row>, action: Action) -> Text? {
   match action {
     :add(row) => {
       if rows.any(each => each.is_same_record(row)) { return none }
-      rows.push(row)
+      rows.push(Row { ..row, spaces: none })
       "add {row.title()} {row.typed_place()} {row.label()}"
     }
     :move(row) => {
       at = try rows.find_where(each => each.is_same_record(row))
-      rows[at] = Row { ..row, is_labeled: rows[at].is_labeled }
+      rows[at] = Row { ..row, is_labeled: rows[at].is_labeled, spaces: rows[at].spaces }
       "{if row.kind == :panel { "rename" } else { "move" }} {row.title()} {row.typed_place()}"
     }
     :label(row) => {
@@ -124,6 +142,11 @@ fn act(edit rows: List<Row>, action: Action) -> Text? {
       at = try rows.find_where(each => each.is_same_record(row))
       rows[at].is_labeled = row.is_labeled
       "label {row.title()} \"{row.label()}\""
+    }
+    :size(id, spaces) => {
+      at = try rows.find_where(each => each.kind == :panel and each.id == id)
+      rows[at].spaces = spaces
+      "size panel {id.name} {size_word(spaces)}"
     }
     :delete(row) => {
       if not rows.any(each => each.is_same_record(row)) { return none }
@@ -141,6 +164,8 @@ fn model_faults(rows: [Row]) -> List<Text> {
     if row.kind != :panel and not rows.any(other => row.is_child_of(other)) {
       faults.push("dangling {row.title()}")
     }
+
+    if row.outgrown_size(rows) is not none { faults.push("outside {row.title()}") }
   }
 
   faults.sorted()
@@ -167,10 +192,11 @@ fn model_shares(rows: [Row], circuit: Row) -> List<Text> {
   lines
 }
 
-// What a refusal has to say: a line for each clash, and then one for each dangling reference.
+// What a refusal has to say: a line for each clash, then one for each dangling reference, and then
+// one for each circuit that's outside its panel.
 fn model_reasons(unsorted: [Row]) -> List<Text> {
   rows = unsorted.sorted_by(row => (Int(row.kind), Int(row.id)))
-  var clashes = List<Text>(), dangling = List<Text>()
+  var clashes = List<Text>(), dangling = List<Text>(), outside = List<Text>()
   for row in rows {
     rivals = rows.filter(other => row.clashes_with(other))
     if row.kind == :panel and rivals.first() is some(rival) and Int(row.id) < Int(rival.id) {
@@ -182,9 +208,14 @@ fn model_reasons(unsorted: [Row]) -> List<Text> {
       parent = "{if row.kind == :circuit { "panel" } else { "circuit" }} {row.parent.name}"
       dangling.push("{row.title()} refers to {parent}, which doesn't exist")
     }
+
+    if row.outgrown_size(rows) is some(spaces) {
+      panel = "panel {row.parent.name}, which has {in_spaces(spaces)}"
+      outside.push("{row.title()} at {row.position()} is outside {panel}")
+    }
   }
 
-  clashes + dangling
+  clashes + dangling + outside
 }
 
 // What a circuit's schedule has at one pole.
@@ -202,16 +233,35 @@ fn model_pole(rows: [Row], circuit: Row, pole: Str) -> Text {
   text
 }
 
+// The free spaces and halves of a panel with these circuits, such as 4 and 5B.
+fn model_free(circuits: [Row], spaces: Int) -> List<Text> {
+  taken = circuits.flat_map(circuit => circuit.halves())
+  var free = List<Text>()
+  for space in 1..=spaces {
+    halves = ["{space}A", "{space}B"].filter(half => not taken.has(half))
+    if halves.size == 2 { free.push("{space}") } else { free.append(halves) }
+  }
+
+  free
+}
+
 // Every schedule, apart from its spacing, which report.tests covers.
 fn model_schedules(rows: [Row]) -> Text {
   var text = ""
   for panel in rows.filter(row => row.kind == :panel).sorted_by(row => row.key) {
     circuits = rows.filter(row => row.is_child_of(panel))
-    text.add("\n{panel.place()} (panel {panel.id.name})\n")
-    text.add(if circuits.is_empty() { "No circuits\n" } else { "Position Circuit Outlet Label\n" })
+    free = model_free(circuits, panel.spaces else 0)
+    text.add("\n{panel.place()} (panel {panel.id.name})")
+    if panel.spaces is some(spaces) {
+      text.add(", {in_spaces(spaces)}, {free.count(pole => pole.size == 1)} free")
+    }
+
+    is_bare = circuits.is_empty() and panel.spaces is none
+    text.add(if is_bare { "\nNo circuits\n" } else { "\nPosition Circuit Outlet Label\n" })
     for space in 1..=last_space {
       for letter in ["", "A", "B"] {
         for circuit in circuits { text.add(model_pole(rows, circuit, "{space}{letter}")) }
+        if free.has("{space}{letter}") { text.add("{space}{letter} (free)\n") }
       }
     }
   }
@@ -229,11 +279,14 @@ fn real_faults(refusal: Refusal) -> List<Text> {
     + faults.clashing_circuits.map(id => "clashing circuit {id}")
     + faults.dangling_circuits.map(id => "dangling circuit {id}")
     + faults.dangling_outlets.map(id => "dangling outlet {id}")
+    + faults.outside_circuits.map(id => "outside circuit {id}")
   lines.sorted()
 }
 
 fn real_lines(real: Database) -> List<Text> {
-  lines = real.tables.panels.map((id, panel) => "panel {id} {panel.name} ")
+  lines = real.tables.panels.map(
+    (id, panel) => "panel {id} {panel.name} {size_word(real.tables.sizes.get(id))}"
+  )
     + real.tables.circuits.map(
       (id, c) => "circuit {id} {c.slot.panel} {c.slot.position.text()} {c.label}"
     )
@@ -340,6 +393,7 @@ test "two sessions that take turns leave files that agree with the model" (turns
 // Drawn actions seldom put this many circuits in one panel.
 test "any three breakers in a panel are judged and printed as the model says" (
   breakers: [(Key, Breaker); 3],
+  spaces: Spaces?,
 ) {
   var rows = List<Row>(), steps = List<Step>()
   panel = Row {
@@ -361,8 +415,8 @@ test "any three breakers in a panel are judged and printed as the model says" (
     breaker: breakers[i].1,
   })
 
-  for row in [panel] + circuits {
-    steps.push(step_of(act(edit rows, :add(row)) else panic("an id is taken")))
+  for action in ([panel] + circuits).map(row => Action.add(row)) + [:size(:a, spaces)] {
+    steps.push(step_of(act(edit rows, action) else panic("the action doesn't suit the ids")))
   }
 
   real = Database().transact(steps) catch refusal {
