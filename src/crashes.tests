@@ -23,6 +23,8 @@ table Change   | script: Str {
   add_outlet   | "add outlet hood oven\ncommit"
   add_lathe    | "add circuit lathe barn 2\ncommit"
   add_saw      | "add circuit saw barn 2\ncommit"
+  add_welder   | "add circuit welder barn 2B/4A\ncommit"
+  size_barn    | "size panel barn 3\ncommit"
 }
 
 fn with_house(scene: fn()) {
@@ -58,6 +60,25 @@ test "whatever fails, a commit that rewrites the log is made whole or not at all
 
 test "whatever fails, a swap is made whole or not at all" with scenarios {
   with_house(() => check_change(Change.swap.script))
+}
+
+test "whatever fails, a panel and its breakers shrink together or not at all" with scenarios {
+  with_house(() => {
+    larger = "size panel main 8\nmove circuit oven main 4B/6A/8A\ncommit"
+    expect run_command("run db", input: larger).exit_code == 0
+
+    smaller = "size panel main 4\nmove circuit oven main 2/4\ncommit"
+    if each(false, true) {
+      check_change(smaller)
+    } else {
+      check_all_or_nothing(
+        "run db",
+        input: padding() + smaller,
+        reads: ["show db"],
+        ignored_files: ["db/log.0"],
+      )
+    }
+  })
 }
 
 test "whatever fails, a store is made whole or not at all" with scenarios {
@@ -140,6 +161,17 @@ test "of three people who want one position, just one gets it" with scenarios {
 
     expect codes.sorted() == [0, 1, 1]
     expect run_command("check db").stdout == "ok at commit 2: 2 panels, 4 circuits, 3 outlets\n"
+  })
+}
+
+test "of a smaller panel and a breaker that wouldn't fit it, just one is committed" with scenarios {
+  with_house(() => {
+    changes = [Change.add_welder, Change.size_barn]
+    codes = simulate(only: [], () => tasks.map_index(2, i => {
+      run_command("run db", input: changes[i].script).exit_code
+    }))
+
+    expect codes.sorted() == [0, 1]
   })
 }
 
