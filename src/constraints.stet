@@ -1,6 +1,6 @@
 // What it means for a record to be at fault. The claims about a commit are in these terms.
 import ./index { Id }
-import ./position { Half }
+import ./position { Half, Pole }
 import ./tables { Place, Tables }
 
 pub spec fn share_name(tables: Tables, a: Id, b: Id) -> Bool {
@@ -10,13 +10,15 @@ pub spec fn share_name(tables: Tables, a: Id, b: Id) -> Bool {
     and tables.panels[a].name_key == tables.panels[b].name_key
 }
 
-// A pole takes both halves of its space, unless it names one.
+// A pole covers both halves of its space, unless it names one.
+pub spec fn covers(pole: Pole, space: Int, half: Half) -> Bool {
+  pole.space == space and (pole.half else half) == half
+}
+
 pub spec fn takes(tables: Tables, circuit: Id, place: Place, half: Half) -> Bool {
   tables.circuits.has(circuit)
     and tables.circuits[circuit].slot.panel == place.panel
-    and any pole in tables.circuits[circuit].slot.position.poles {
-      pole.space == place.space and (pole.half else half) == half
-    }
+    and any pole in tables.circuits[circuit].slot.position.poles { covers(pole, place.space, half) }
 }
 
 pub spec fn both_take(tables: Tables, a: Id, b: Id, place: Place, half: Half) -> Bool {

@@ -264,7 +264,7 @@ fn Draft.set_size(edit self, id: Id, size: PanelSize?) {
 }
 
 fn Draft.put_circuit(edit self, id: Id, take circuit: Circuit) {
-  for pole in circuit.slot.position.poles { @written_places.add(circuit.slot.place_of(pole)) }
+  circuit.slot.add_places_to(edit @written_places)
   @written_circuits.add(id)
   @tables.put_circuit(id, circuit)
 }
@@ -324,6 +324,14 @@ fn Draft.clashing_circuits(self) -> Set<Id> {
 
   var found = Set<Id>()
   for place in @written_places {
+    invariant every a in found {
+      any b: Id { share_half(@tables, a, b) }
+    }
+
+    invariant every a: Id, b: Id, done: Place, half: Half {
+      if both_take(@tables, a, b, done, half) and not _rest.has(done) { found.has(a) }
+    }
+
     if not @tables.circuits_by_place.has_several(place) { continue }
     (on_a, on_b) = (@tables.circuits_on(place, :a), @tables.circuits_on(place, :b))
     if has_several(on_a) { found.add_all(on_a) }
@@ -354,6 +362,11 @@ fn Draft.outside_circuits(self) -> Set<Id> {
 
   var found = @written_circuits.filter(id => overruns(@tables, id))
   for panel in @sized_panels {
+    invariant every id in found { is_outside(@tables, id) }
+    invariant every id: Id {
+      if is_outside(@tables, id) { found.has(id) or _rest.has(@tables.circuits[id].slot.panel) }
+    }
+
     if not @tables.sizes.has(panel) { continue }  // It may have any number of circuits.
     found.add_all(@tables.circuits_by_panel.ids(panel).filter(id => overruns(@tables, id)))
   }

@@ -1,10 +1,11 @@
 // What the user reads: panel schedules, and the reasons for a refusal.
 import shlex
 import unicode
+import ./constraints { both_take, covers, share_half, takes }
 import ./database { Database, Faults, Refusal }
 import ./index { Id }
 import ./names
-import ./position { Pole }
+import ./position { Half, Pole }
 import ./steps { Target }
 import ./tables { Panel, Place, Tables }
 
@@ -49,7 +50,22 @@ pub fn schedule(database: Database, panel: Id) -> Text {
 // One of a circuit's poles, or else a space or a half that's free.
 data Entry { pole: Pole, circuit: Id? }
 
+spec fn is_free(tables: Tables, place: Place, half: Half) -> Bool {
+  tables.sizes.get(place.panel) is some(size)
+    and place.space <= size
+    and every id: Id { not takes(tables, id, place, half) }
+}
+
 fn entries_of(tables: Tables, panel: Id) -> List<Entry> {
+  // A half is shown as free exactly when it's within the panel's size and no circuit takes it.
+  claim every place: Place, half: Half {
+    if place.panel == panel {
+      (any entry in result {
+        entry.circuit is none and covers(entry.pole, place.space, half)
+      }) == is_free(tables, place, half)
+    }
+  }
+
   var entries = free_poles(tables, panel).map(pole => Entry { pole, circuit: none })
   for id in tables.circuits_by_panel.ids(panel) {
     for pole in tables.circuits[id].slot.position.poles {
@@ -62,9 +78,22 @@ fn entries_of(tables: Tables, panel: Id) -> List<Entry> {
 
 // Returns each space that's free, and the free half of each that's half taken.
 fn free_poles(tables: Tables, panel: Id) -> List<Pole> {
+  claim every place: Place, half: Half {
+    if place.panel == panel {
+      (any pole in result { covers(pole, place.space, half) }) == is_free(tables, place, half)
+    }
+  }
+
   size = tables.sizes.get(panel) else return []
   var free = List<Pole>()
   for space in 1..size + 1 {
+    invariant every done: Place, half: Half {
+      if done.panel == panel {
+        (any pole in free { covers(pole, done.space, half) })
+          == (done.space < space and is_free(tables, done, half))
+      }
+    }
+
     place = Place { panel, space }
     match (tables.circuits_on(place, :a).is_empty(), tables.circuits_on(place, :b).is_empty()) {
       (true, true) => free.push(Pole { space })
@@ -154,19 +183,74 @@ fn name_key_of(tables: Tables, id: Id) -> Text { tables.panels[id].name_key }
 // Circuits that share a space, or one half of it.
 data Clash { panel: Id, pole: Pole, ids: List<Id> }
 
+spec fn Clash.is_on(self, place: Place, half: Half) -> Bool {
+  @panel == place.panel and covers(@pole, place.space, half)
+}
+
+// It names several circuits, which are all of those that take each half that it's on.
+spec fn Clash.is_true_of(self, tables: Tables) -> Bool {
+  @ids.size > 1 and every place: Place, half: Half, id: Id {
+    if @is_on(place, half) { @ids.has(id) == takes(tables, id, place, half) }
+  }
+}
+
 // Returns the clashes in order of their first ids, and then of their poles.
 fn circuit_clashes(faults: Faults) -> List<Clash> {
-  var places = Set<Place>()
-  for id in faults.clashing_circuits {
-    slot = faults.tables.circuits[id].slot
-    for pole in slot.position.poles { places.add(slot.place_of(pole)) }
+  claim every clash in result { clash.is_true_of(faults.tables) }
+
+  // Each half that's shared is in a clash.
+  claim if faults.is_exact() {
+    every a: Id, b: Id, place: Place, half: Half {
+      if both_take(faults.tables, a, b, place, half) {
+        any clash in result { clash.is_on(place, half) }
+      }
+    }
   }
 
-  clashes = places.into_list().flat_map(place => clashes_in(faults.tables, place))
+  var places = Set<Place>()
+  for id in faults.clashing_circuits {
+    invariant every done: Id, place: Place, half: Half {
+      if faults.clashing_circuits.has(done)
+          and not _rest.has(done)
+          and takes(faults.tables, done, place, half) {
+        places.has(place)
+      }
+    }
+
+    faults.tables.circuits[id].slot.add_places_to(edit places)
+  }
+
+  prove if faults.is_exact() {
+    every a: Id, b: Id, place: Place, half: Half {
+      if both_take(faults.tables, a, b, place, half) {
+        share_half(faults.tables, a, b) and places.has(place)
+      }
+    }
+  }
+
+  var clashes = List<Clash>()
+  for place in places {
+    invariant every clash in clashes { clash.is_true_of(faults.tables) }
+    invariant every a: Id, b: Id, done: Place, half: Half {
+      if both_take(faults.tables, a, b, done, half) and places.has(done) and not _rest.has(done) {
+        any clash in clashes { clash.is_on(done, half) }
+      }
+    }
+
+    clashes.append(clashes_in(faults.tables, place))
+  }
+
   clashes.sorted_by(clash => (clash.ids[0][..], clash.pole.order()))
 }
 
 fn clashes_in(tables: Tables, place: Place) -> List<Clash> {
+  claim every clash in result { clash.is_true_of(tables) }
+  claim every a: Id, b: Id, half: Half {
+    if both_take(tables, a, b, place, half) {
+      any clash in result { clash.is_on(place, half) }
+    }
+  }
+
   Place { panel, space } = place
   (on_a, on_b) = (in_order(tables.circuits_on(place, :a)), in_order(tables.circuits_on(place, :b)))
   groups: List<Clash> = if on_a == on_b {

@@ -14,7 +14,21 @@ pub data Slot { panel: Id, position: Position }
 // One space in one panel.
 pub data Place { panel: Id, space: Space }
 
-pub fn Slot.place_of(self, pole: Pole) -> Place { Place { panel: @panel, space: pole.space } }
+fn Slot.place_of(self, pole: Pole) -> Place { Place { panel: @panel, space: pole.space } }
+
+pub fn Slot.add_places_to(self, edit places: Set<Place>) {
+  claim every p: Place {
+    places.has(p) == ((old places).has(p) or has_pole_in(self, p))
+  }
+
+  for at, pole in @position.poles {
+    invariant every p: Place {
+      places.has(p) == ((old places).has(p) or is_among_first(self, at, p))
+    }
+
+    places.add(@place_of(pole))
+  }
+}
 
 pub data Circuit { slot: Slot, label: Text }
 pub data Outlet { circuit: Id, label: Text }
@@ -55,6 +69,12 @@ pub type Tables {
 
 pub spec fn has_pole_in(slot: Slot, place: Place) -> Bool {
   slot.panel == place.panel and any pole in slot.position.poles { pole.space == place.space }
+}
+
+// One of the slot's first few poles is in this place.
+spec fn is_among_first(slot: Slot, count: Int, place: Place) -> Bool {
+  slot.panel == place.panel
+    and any at in 0..count { slot.position.poles.get(at)?.space == place.space }
 }
 
 pub spec fn is_in(circuits: Map<Id, Circuit>, id: Id, panel: Id) -> Bool {
@@ -128,7 +148,13 @@ fn add_poles(edit index: Index<Place>, slot: Slot, id: Id) {
     index.has(p, i) == ((old index).has(p, i) or (i == id and has_pole_in(slot, p)))
   }
 
-  for pole in slot.position.poles { index.add(slot.place_of(pole), id) }
+  for at, pole in slot.position.poles {
+    invariant every p: Place, i: Id {
+      index.has(p, i) == ((old index).has(p, i) or (i == id and is_among_first(slot, at, p)))
+    }
+
+    index.add(slot.place_of(pole), id)
+  }
 }
 
 fn remove_poles(edit index: Index<Place>, slot: Slot, id: Id) {
@@ -136,7 +162,13 @@ fn remove_poles(edit index: Index<Place>, slot: Slot, id: Id) {
     index.has(p, i) == ((old index).has(p, i) and not (i == id and has_pole_in(slot, p)))
   }
 
-  for pole in slot.position.poles { index.remove(slot.place_of(pole), id) }
+  for at, pole in slot.position.poles {
+    invariant every p: Place, i: Id {
+      index.has(p, i) == ((old index).has(p, i) and not (i == id and is_among_first(slot, at, p)))
+    }
+
+    index.remove(slot.place_of(pole), id)
+  }
 }
 
 pub fn Tables.put_outlet(edit self, id: Id, take outlet: Outlet) {
