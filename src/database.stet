@@ -1,7 +1,7 @@
 // Transactions in memory. A Database never breaks a constraint, and the only way to change one is
 // through a Draft, which may break any of them until it commits.
 import ./constraints {
-  both_take, is_outside, is_sound, lacks_circuit, lacks_panel, share_name, share_half,
+  both_take, is_outside, is_sound, lacks_circuit, lacks_panel, share_half, share_name,
 }
 import ./index { Id, has_several }
 import ./meaning { Records, no_records }

@@ -1,6 +1,6 @@
 #!/bin/sh
-# Runs the largest panels, and great numbers of poles and sizes, through each command. Work that grew
-# with a panel at each step, or with the square of the circuits in one space, would take hours.
+# Runs the largest panels, and great numbers of poles and sizes, through each command. Work that
+# grew with a panel at each step, or with the square of the circuits in one space, would take hours.
 set -eu
 
 expect_equal() { [ "$1" = "$2" ] || { echo "expected '$2', but got '$1'"; exit 1; }; }
@@ -32,7 +32,8 @@ awk 'BEGIN {
 }' | "$PROGRAM" run db 2> faults || code=$?
 expect_equal "$code" 1
 expect_equal "$(grep -c 'is outside panel x, which has 2 spaces' faults)" 200000
-expect_equal "$(grep -o 'share position [0-9AB]*' faults | cut -d ' ' -f 3 | tr '\n' ' ')" '1A 3A 1B 3B '
+expect_equal "$(grep -o 'share position [0-9AB]*' faults | cut -d ' ' -f 3 | tr '\n' ' ')" \
+  '1A 3A 1B 3B '
 expect_equal "$(grep 'share position' faults | tr ' ' '\n' | grep -c '^x[ab]')" 400000
 
 # A size isn't history, so small commits to a store of sized panels don't rewrite its log.
