@@ -1,7 +1,10 @@
 # Notes
 
 ## Open questions about the spec
-None.
+- Is it right that `add outlet o c #3` now commits with no label? It used to save the label `#3`,
+  and rule 9 says that a label is saved as typed or is refused. I took `#3` for a note and not a
+  label, since nothing tells it from the note in `commit #done`. Likewise `add panel p Panel #2` was
+  refused, and now saves the name `Panel`. Scripts that mean the `#` need `\#3` or `"Panel #2"`.
 
 ## Rules that must always hold
 1. No two panels have the same name, and no two circuits ever take the same half of a space in one
@@ -20,6 +23,8 @@ None.
 11. No circuit has a pole beyond its panel's size, even after a crash.
 12. In a panel with a size, the schedule shows a space or a half as free exactly when no circuit
     takes it.
+13. Nothing in a note is ever run, and a note never affects another line.
+14. No shared half of a space gets two lines in one refusal.
 
 ## Other rules
 - The user chooses ids, and each is judged at its step. Adding one that's in use, or changing or
@@ -29,7 +34,10 @@ None.
 - Ids are compared exactly. A panel, a circuit and an outlet may all have the same id.
 - An id or a panel's name can't be blank, and no word may have a control character in it.
 - A `$` is an ordinary character, so a shell's `$'…'` is no quotation.
-- A script's lines end with LF or CR LF. A CR within a line is an error, even in a comment.
+- A script's lines end with LF or CR LF. A CR within a line is an error, even in a comment or a note.
+- A line that isn't UTF-8 is an error, even if that's only in a comment or a note.
+- An escaped space is part of its word, so no note begins after it. `Lamp\ #2` is `Lamp #2`.
+- A quotation that's left open runs on over any `#`, so a quote mark after that can close it.
 - A transaction that's refused over an id names only the first such step, and no other fault.
 - A `commit` with no steps is acknowledged, and takes a number like any other.
 - An open session carries on from whichever head it finds, even one that's older than its own.
