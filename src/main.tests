@@ -479,3 +479,81 @@ test "a store from the first version takes poles and sizes" with scenarios {
     expect lines[2] == "     1/3  ev" and lines[301] == "     300  c                Oven"
   })
 }
+
+const traced_house = """
+  add panel main "Main #1" # in the garage
+  size panel main 4\t# counted twice
+  add circuit oven main 1/3 Oven   # Bob's, in a 4" box
+  add circuit bed main 2 Bed#2 # see C:\\
+  add outlet lamp bed "Lamp # 2" # "loose
+  add outlet desk bed \\#3 # by the window
+  add circuit spare main 4a # not traced yet
+  commit #done
+
+  """
+
+const traced_schedule = """
+  Main #1 (panel main), 4 spaces, 0 free
+  Position  Circuit  Outlet  Label
+       1/3  oven             Oven
+         2  bed              Bed#2
+                     desk    #3
+                     lamp    Lamp # 2
+         3  oven             (see 1/3)
+        4A  spare
+        4B                   (free)
+
+  """
+
+const retracing = """
+  delete panel main # by mistake
+  rollback # commit
+  delete circuit spare # delete circuit bed
+  move circuit oven main 2/4   # was on 1/3, retest
+  move circuit bed main 1 # swapped # twice
+  commit # rollback
+
+  """
+
+const retraced_schedule = """
+  Main #1 (panel main), 4 spaces, 1 free
+  Position  Circuit  Outlet  Label
+         1  bed              Bed#2
+                     desk    #3
+                     lamp    Lamp # 2
+       2/4  oven             Oven
+         3                   (free)
+         4  oven             (see 2/4)
+
+  """
+
+test "a note is never run, and affects no other line" with scenarios {
+  ending = each("\n", "\r\n")
+  scenarios.run(main, autostart: false, () => {
+    expect run_command("init db") == CommandResult {}
+    expect run_script(traced_house.replace("\n", ending))
+      == CommandResult { stdout: "committed 1\n" }
+    expect run_command("show db") == CommandResult { stdout: traced_schedule }
+    expect run_script(retracing.replace("\n", ending)) == CommandResult { stdout: "committed 2\n" }
+
+    expect run_script("delete outlet lamp # then commit\n")
+      == failure(2, "the transaction from line 1 has no commit, so it changed nothing")
+    expect run_script(
+      "# The charger\nadd circuit ev main 4 Charger # looks free\ncommit # I hope\n"
+    ) == refusal(3, "circuits ev, oven share position 4 in panel main")
+    expect run_script("move circuit bed main # to 3\ncommit\n")
+      == failure(2, "line 1: expected move circuit ID PANEL POSITION, or move outlet ID CIRCUIT")
+    expect run_command("show db") == CommandResult { stdout: retraced_schedule }
+  })
+}
+
+test "a script fails in just the same way with a note on each line" with scenarios {
+  with_house(() => {
+    wrong = each("delete outlet lamp", "move circuit oven main 1", "size panel main 0", "mvoe", "")
+    lines = ["delete panel barn", "rollback", wrong, "add outlet fan attic", "commit"]
+    plain = run_script(lines.join("\n"))
+    note = each(" # commit", ` #\`, "\t# 'open", ` # "open`)
+    expect plain.exit_code != 0
+    expect run_script(lines.map(line => "{line}{note}").join("\n")) == plain
+  })
+}

@@ -5,10 +5,11 @@ const separators = ascii_set(" \t\r\n")
 const bare_text_ends = ascii_set(" \t\r\n\\")
 const escapes_in_double_quotes = ascii_set("\"\\$`")
 
-// Returns none if a quotation or an escape isn't finished.
+// Returns the words that come before any note, which begins at a # where a word would. Returns none
+// if one of them has a quotation or an escape that isn't finished.
 pub fn split(line: Str) -> List<Text>? {
   var words = List<Text>(), rest = line.trim_start_chars(separators)
-  while not rest.is_empty() {
+  while rest.get(0) is some(first) and first != '#' {
     (word, after) = try first_word(rest)
     words.push(word)
     rest = after.trim_start_chars(separators)

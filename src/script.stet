@@ -53,8 +53,7 @@ pub fn SyntaxError.message(self) -> Text {
   }
 }
 
-// Returns none for a blank line or a comment. Only a whole line can be a comment, so that the end
-// of a name such as Panel #2 is never dropped.
+// Returns none for a blank line or a comment. A note after a statement is ignored.
 pub fn parse(line: [u8]) -> Statement? fails SyntaxError {
   text = line.utf8() else fail SyntaxError.not_utf8
   if text.trim().has('\r') { fail SyntaxError.carriage_return }

@@ -7,7 +7,8 @@ const slot = Slot { panel: "p", position: position.whole_space(12) }
 test step_of {
   `add panel p "Main house"`    => :add_panel("p", "Main house")
   "add circuit c p 12"          => :add_circuit("c", Circuit { slot, label: "" })
-  "add circuit c p 12 #2"       => :add_circuit("c", Circuit { slot, label: "#2" })
+  "add circuit c p 12 #2"       => :add_circuit("c", Circuit { slot, label: "" })
+  `add circuit c p 12 \#2`      => :add_circuit("c", Circuit { slot, label: "#2" })
   "add outlet o c"              => :add_outlet("o", Outlet { circuit: "c", label: "" })
   `add outlet o c "Zoë's desk"` => :add_outlet("o", Outlet { circuit: "c", label: "Zoë's desk" })
   "rename panel p Barn"         => :rename_panel("p", "Barn")
@@ -28,6 +29,38 @@ test "a quote mark within a word is part of it" {
   expect step_of("label outlet o {label}") == :label_outlet("o", label)
 }
 
+test "a statement may be followed by a note, which may hold whatever a comment may" {
+  text = each("", "2", " commit", " Bob's", ` 4" "`, ` C:\`, " # twice", " \t\u{1b}\u{202e}", " \r")
+  note = "{each(" ", "\t", " \t ")}#{text}"
+  expect parse(note) is none
+  expect parse("commit{note}") == :commit and parse("rollback{note}") == :rollback
+  expect step_of("add panel p Panel{note}") == :add_panel("p", "Panel")
+  expect step_of("add outlet o c{note}") == :add_outlet("o", Outlet { circuit: "c", label: "" })
+  expect step_of("label outlet o ''{note}") == :label_outlet("o", "")
+}
+
+test "a note may hold nothing that a comment may not" {
+  start = each("# ", "commit # ")
+  expect parse(concat([start, [0xff]])) fails :not_utf8
+  expect parse("{start}done\rdelete panel p") fails :carriage_return
+}
+
+test "a # in a quotation, after a backslash or within a word starts no note" {
+  (word, label) = each(
+    (`"Lamp # 2"`, "Lamp # 2"),
+    ("'Lamp #2'", "Lamp #2"),
+    (`"4\" #2"`, `4" #2`),
+    (`\#3`, "#3"),
+    ("Bed#2", "Bed#2"),
+    ("''#2", "#2"),
+    (`Lamp\ #2`, "Lamp #2"),
+    ("Lamp\u{a0}#2", "Lamp\u{a0}#2"),
+  )
+  expect step_of("label outlet o {word}{each("", " # it's a note")}") == :label_outlet("o", label)
+  expect parse("commit#done") fails :bad_form("commit#done")
+  expect parse("label outlet o 'Lamp # a note") fails :open_quote
+}
+
 test "between double quotes, a backslash escapes only what it does in a shell" {
   expect step_of("label outlet o \"\\\" \\\\ \\$ \\` \\' \\n\"")
     == :label_outlet("o", "\" \\ $ ` \\' \\n")
@@ -42,7 +75,7 @@ test "malformed lines are refused" {
   expect parse(each("add panel p 'a\tb'", "add panel p a\\\tb")) fails :control_character
   expect parse(each("add panel '' A", "move outlet o ' '")) fails :blank_id
   expect parse("rename panel p ' '") fails :blank_name
-  expect parse("add panel p Panel #2") fails :bad_form("add")
+  expect parse("add panel p Panel 2") fails :bad_form("add")
   expect parse("delete breaker b") fails :bad_form("delete")
   expect parse("commit now") fails :bad_form("commit")
 }
@@ -74,6 +107,7 @@ table Line | text: Str {
   outlet   | "add outlet o c"
   half     | "delete panel"
   commit   | "commit"
+  noted    | "commit # A note"
 }
 
 // An editor shows these as several lines, but they reach `parse` as one.
@@ -179,10 +213,11 @@ fn expect_means(word: Str, text: Str) {
     == :add_outlet(text, Outlet { circuit: text, label: text })
 }
 
-test "a word with no backslash, and no quote mark at its start, is saved as typed" (
+test "a word with no backslash, and no quote mark or # at its start, is saved as typed" (
   keys: List<Key>,
 ) {
-  word = typed(keys.filter(key => key is not :space | :backslash)).trim_start_chars(ascii_set(`'"`))
+  bare = typed(keys.filter(key => key is not :space | :backslash))
+  word = bare.trim_start_chars(ascii_set(`'"#`))
   if not word.is_empty() { expect_means(word, word) }
 }
 
@@ -201,6 +236,7 @@ test "a quotation starts at the start of a word, or after a quotation or an esca
     match piece {
       :bare(keys) => for key in keys {
         if key is :space | :backslash or (may_quote and key is :single | :double) { continue }
+        if key == :hash and word.is_empty() { continue }  // That would start a note.
         (word, text, may_quote) = (word + key.text, text + key.text, false)
       }
       :escaped(key) => (word, text, may_quote) = ("{word}\\{key.text}", text + key.text, true)
@@ -216,4 +252,36 @@ test "a quotation starts at the start of a word, or after a quotation or an esca
   }
 
   if not word.is_empty() { expect_means(word, text) }
+}
+
+table Opening | text: Str {
+  nothing     | ""
+  commit      | "commit"
+  rollback    | "rollback"
+  panel       | "add panel p "
+  circuit     | "add circuit c p 1"
+  outlet      | "add outlet o c "
+  size        | "size panel p 4"
+  delete      | "delete outlet "
+  control     | "label outlet o \u{1b}"
+}
+
+type Outcome = read(Statement?) | wrong(SyntaxError)
+
+fn outcome_of(line: Str) -> Outcome {
+  statement = parse(line) catch e { return :wrong(e) }
+  :read(statement)
+}
+
+test "a note changes neither what a line means nor what's wrong with it" (
+  opening: Opening,
+  keys: List<Key>,
+  note: List<Key>,
+) {
+  line = opening.text + typed(keys)
+  alone = outcome_of(line)
+
+  // What follows an open quotation or escape is part of a word, and a blank line has no statement.
+  if alone == :wrong(:open_quote) or line.is_blank() { return }
+  expect outcome_of("{line}{each(" ", "\t")}#{typed(note)}") == alone
 }

@@ -44,3 +44,12 @@ awk 'BEGIN {
 "$PROGRAM" show long p > schedule
 expect_equal "$(($(head -n 1 schedule | wc -c)))" 3000010
 expect_equal "$(tail -n 1 schedule | tr - '\n' | grep -c 'ab"$')" 1000000
+
+# A note of a million statements and open quote marks, and then a note on each of many lines.
+"$PROGRAM" init noted
+awk 'BEGIN {
+  printf "add panel p P #"; for (i = 0; i < 1000000; i++) printf " \"delete panel p # \\"; print ""
+  for (c = 1; c <= 100000; c++) print "add circuit c" c, "p", c, "# rollback \\"
+  print "commit # rollback"
+}' | "$PROGRAM" run noted > /dev/null
+expect_equal "$("$PROGRAM" check noted)" 'ok at commit 1: 1 panel, 100,000 circuits, 0 outlets'
