@@ -142,9 +142,12 @@ pub fn reasons(refusal: Refusal, step_lines: [Int]) -> List<Text> {
 fn title(target: Target) -> Text { "{target.kind.name} {shlex.quote(target.id)}" }
 
 fn fault_lines(faults: Faults) -> List<Text> {
-  // Every fault has its line, and there are no other lines.
+  // Every fault has its line, and there are no other lines. So no clash has a second one.
   claim every _, ids in panel_clashes(faults) { result.has(panel_clash_line(faults.tables, ids)) }
-  claim every clash in circuit_clashes(faults) { result.has(circuit_clash_line(clash)) }
+  claim every at, clash in circuit_clashes(faults) {
+    result.get(panel_clashes(faults).size + at) == circuit_clash_line(clash)
+  }
+
   claim every id in faults.dangling_circuits {
     result.has(dangling_circuit_line(faults.tables, id))
   }
@@ -207,6 +210,9 @@ fn circuit_clashes(faults: Faults) -> List<Clash> {
     }
   }
 
+  // No half is in two clashes.
+  claim every place: Place, half: Half { result.count(clash => clash.is_on(place, half)) <= 1 }
+
   var places = Set<Place>()
   for id in faults.clashing_circuits {
     invariant every done: Id, place: Place, half: Half {
@@ -237,6 +243,11 @@ fn circuit_clashes(faults: Faults) -> List<Clash> {
       }
     }
 
+    invariant every p: Place, half: Half {
+      clashes.count(clash => clash.is_on(p, half))
+        <= if places.has(p) and not _rest.has(p) { 1 } else { 0 }
+    }
+
     clashes.append(clashes_in(faults.tables, place))
   }
 
@@ -249,6 +260,11 @@ fn clashes_in(tables: Tables, place: Place) -> List<Clash> {
     if both_take(tables, a, b, place, half) {
       any clash in result { clash.is_on(place, half) }
     }
+  }
+
+  // Each half of this place is in one clash at most, and no other place is in any.
+  claim every p: Place, half: Half {
+    result.count(clash => clash.is_on(p, half)) <= if p == place { 1 } else { 0 }
   }
 
   Place { panel, space } = place
