@@ -43,6 +43,25 @@ fn main() -> u8 {
 }
 
 fn perform(command: Command) {
+  // A path can come to lead elsewhere, but an open folder can't. So a command opens one folder at
+  // most, and changes no file but through that.
+  claim io.Folder.open_to_edit.calls.size <= 1
+  claim never uses files except [
+    files.read,
+    io.make_folders,
+    io.Folder.open_to_edit,
+    io.Folder.lock,
+    io.Folder.sync,
+    io.Folder.save,
+    io.Folder.stage,
+    io.Folder.remove,
+    io.Folder.open_appender,
+    io.Appender.cut_to,
+    io.Appender.add,
+    io.Appender.sync,
+    io.Appender.into_bookmark,
+  ]
+
   match command {
     :init(folder) => store.create(folder.path())
     :run(folder, script) => session.run(folder.path(), open_script(script))

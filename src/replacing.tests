@@ -1,6 +1,7 @@
 // A store's path comes to lead elsewhere during a run, on the real main and a simulated machine.
 import file_details
 import io
+import sim
 import server/scenarios { CommandResult, becomes_true, main_host, run_command, start_command }
 import ./main
 
@@ -63,5 +64,57 @@ test "a delete that's typed into one store isn't committed to another" with scen
     expect run_command("check current").stdout == one_circuit
     expect run_command("check a").stdout == "ok at commit 2: 1 panel, 1 circuit, 0 outlets\n"
     expect code == 3 and typist.stdout() == "committed 2\n" and typist.stderr() == replaced
+  })
+}
+
+fn files_in(folder: Path) -> List<(Text, List<u8>)> {
+  on_machine(() => io.list_names(folder).map(name => (copy name, io.read("{folder}/{name}"))))
+}
+
+// No command below makes this many file operations.
+const last_operation = 200
+
+// Runs a command, and makes the switch just before one of its file operations, or else afterward.
+fn run_across(switch: Switch, operation: Int, command: Str, input: Str) -> CommandResult {
+  (outcome, switched) = sim.pause_at_file_operation(
+    operation,
+    1m,
+    () => run_command(command, input: input),
+    _ => switch.perform(),
+  )
+
+  if operation == last_operation { expect switched is none }
+  if switched is none { switch.perform() }
+  outcome
+}
+
+test "whenever its path is switched, a run changes just one store" with scenarios {
+  (switch, operation) = (each(Switch.all), each(1..=last_operation))
+  padding = "label circuit c ''\n".repeat(each(0, 40))  // This makes the commit rewrite the log.
+  with_two_stores(switch, () => {
+    before = files_in("b")
+    outcome = run_across(switch, operation, "run current", "{padding}delete circuit c\ncommit")
+    (is_a_changed, is_b_changed) = (files_in("a") != before, files_in("current") != before)
+    if not is_a_changed and not is_b_changed {
+      expect outcome == CommandResult { exit_code: 3, stderr: replaced }
+      return
+    }
+
+    // The first operation opens the store, so only a switch before that one makes it a run on b.
+    expect is_b_changed == (operation == 1) and is_a_changed != is_b_changed
+    expect outcome == CommandResult { stdout: "committed 2\n" }
+    expect run_command(if is_a_changed { "check a" } else { "check current" }).stdout
+      == "ok at commit 2: 1 panel, 0 circuits, 0 outlets\n"
+  })
+}
+
+test "whenever its path is switched, init leaves the store that's now there alone" with scenarios {
+  (switch, operation) = (each(Switch.all), each(1..=last_operation))
+  with_two_stores(switch, () => {
+    on_machine(() => for name in ["head", "log.0"] { io.remove("current/{name}") })
+    before = files_in("b")
+    outcome = run_across(switch, operation, "init current", "")
+    expect files_in("current") == before
+    expect outcome.exit_code == run_command("check a").exit_code
   })
 }
