@@ -25,6 +25,7 @@
     takes it.
 13. Nothing in a note is ever run, and a note never affects another line.
 14. No shared half of a space gets two lines in one refusal.
+15. A run never changes any store but the one that it opened.
 
 ## Other rules
 - The user chooses ids, and each is judged at its step. Adding one that's in use, or changing or
@@ -40,7 +41,8 @@
 - A quotation that's left open runs on over any `#`, so a quote mark after that can close it.
 - A transaction that's refused over an id names only the first such step, and no other fault.
 - A `commit` with no steps is acknowledged, and takes a number like any other.
-- An open session carries on from whichever head it finds, even one that's older than its own.
+- An open session carries on from whichever head it finds in its folder, even an older one.
+- A folder that's moved or removed counts as replaced, even if nothing takes its place.
 - A session that finds its log damaged stops, even though it still has the records in memory.
 - Panels are printed in order of name, and outlets of id, compared as text.
 - The lines for shared positions go by the first id that each names, then by space, A before B.

@@ -77,7 +77,8 @@ fn open_script(script: cli.File?) -> io.Reader {
 }
 
 fn show(folder: Path, panel: Text?) {
-  database = store.open(folder).database
+  opened = store.open(folder)
+  database = opened.database
   word = panel else return print(report.schedules(database))
   id = report.find_panel(database, word) else fail CommandError.no_panel(word)
   print(report.schedule(database, id))
@@ -118,6 +119,8 @@ fn explain_store(error: StoreError) -> (u8, Text) {
   match error {
     :no_store => (exit_store_failed, "there's no store there: it has no head file")
     :not_empty => (exit_store_failed, "a new store needs an empty folder")
+    :replaced =>
+      (exit_store_failed, "the store was replaced, moved or removed after this run opened it")
     :damaged(reason) => (exit_store_failed, "the store is damaged: {reason}")
     :in_doubt(e) => (exit_unacknowledged, "the last change may or may not be saved: {e}")
   }

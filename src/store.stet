@@ -9,6 +9,9 @@
 //
 // Commits take turns under a lock. A reader needs none, since the bytes that a head refers to stay
 // as they are until their whole log is removed.
+//
+// The folder is opened once, and every file is reached through that. So whatever becomes of its
+// path, no other folder is read or changed.
 import crc
 import file_details
 import file_trees
@@ -21,23 +24,31 @@ import ./steps { Step }
 pub type StoreError =
   | no_store
   | not_empty
+  | replaced
   | damaged(reason: Text)
   | in_doubt(io.Error)  // The new head may or may not have been saved.
 
+// A store's folder, and the path that led to it when it was opened.
+type StoreFolder { files: io.Folder, path: Path }
+
 // The store as it was at one commit. It holds no lock, so other runs may have moved on.
 pub type Store {
-  folder: Path,
+  folder: StoreFolder,
   pub readonly head: Head,
   pub readonly database: Database,
   logged_steps: Int,
   bookmark: io.Bookmark?,  // How this run's last commit left the log.
 }
 
+// What a log's committed steps come to.
+data Replayed { database: Database, logged_steps: Int }
+
 // Makes an empty store. Its folder has to be empty, since a store replaces and removes files there.
-pub fn create(folder: Path) fails StoreError | io.Error {
-  io.make_folders(folder)
+pub fn create(path: Path) fails StoreError | io.Error {
+  io.make_folders(path)
+  folder = open_folder(path)
   _lock = lock(folder)
-  if not io.list_names(folder).all(name => file_trees.is_unfinished(name)) {
+  if not folder.files.list_names().all(name => file_trees.is_unfinished(name)) {
     fail StoreError.not_empty
   }
 
@@ -45,22 +56,25 @@ pub fn create(folder: Path) fails StoreError | io.Error {
 }
 
 // Reads and checks all that's committed.
-pub fn open(folder: Path) -> Store fails StoreError | io.Error {
+pub fn open(path: Path) -> Store fails StoreError | io.Error {
   // It writes nothing and locks nothing, so no number of readers can keep a commit waiting.
-  claim never uses files except [files.read, io.sync_parent]
+  claim never uses files except [files.read, io.Folder.open_to_edit, io.Folder.sync]
   claim if succeeds {
-    read_head(folder) returned result.head and any load(from, head) returned loaded {
-      from == folder and head == result.head and identical(loaded.database, result.database)
+    read_head returned result.head and any load(_, head) returned loaded {
+      head == result.head and identical(loaded.database, result.database)
     }
   }
 
+  folder = open_folder(path)
   loop {
     head = read_head(folder)
-    return load(folder, head) catch StoreError(problem) {
+    Replayed { database, logged_steps } = load(folder, head) catch StoreError(problem) {
       // If a commit has moved to a new log meanwhile, it has removed this one.
       if read_head(folder).generation == head.generation { fail problem }
       continue
     }
+
+    return Store { folder, head, database, logged_steps, bookmark: none }
   }
 }
 
@@ -72,7 +86,7 @@ pub fn Store.commit(take self, steps: [Step]) -> Store {
   claim never uses files except [
     files.read,
     lock,
-    io.sync_parent,
+    io.Folder.sync,
     append,
     rewrite,
     save_head,
@@ -86,7 +100,7 @@ pub fn Store.commit(take self, steps: [Step]) -> Store {
 
   // It builds on the head that's in the file once it has the store to itself. What it remembers is
   // used only if that's the very same head.
-  claim before read_head(from) { from == @folder and lock(@folder) returned _ }
+  claim before read_head(_) { lock returned _ and StoreFolder.fail_if_replaced returned _ }
   claim before append(_, head, _, _) { last read_head returned latest and head == latest }
   claim before rewrite(_, head, _) { last read_head returned latest and head == latest }
   claim if succeeds {
@@ -117,17 +131,19 @@ pub fn Store.commit(take self, steps: [Step]) -> Store {
 
   claim before remove_unused_logs(_, kept) { save_head(_, kept) returned _ }
   claim if succeeds {
-    save_head(old @folder, result.head) returned _
+    save_head(_, result.head) returned _
       and last Database.transact(_, steps) returned next
       and identical(result.database, next)
   }
 
   _lock = lock(@folder)
+  @folder.fail_if_replaced()
   latest = read_head(@folder)
   Store { folder, head, database, logged_steps, bookmark } = if latest == @head {
     take self
   } else {
-    load(@folder, latest)
+    Replayed { database: loaded, logged_steps: count } = load(@folder, latest)
+    Store { ..self, head: latest, database: loaded, logged_steps: count, bookmark: none }
   }
 
   next = database.transact(steps)
@@ -161,92 +177,99 @@ fn is_mostly_history(logged_steps: Int, records: Int) -> Bool {
 
 // A copy of the store that's made of hard links has this same file as its log. What follows our
 // committed bytes may then be that store's commits, so the file can't be cut or added to.
-fn is_log_shared(folder: Path, head: Head) -> Bool fails io.Error {
-  file_details.metadata(log_path(folder, head), follow: true) is some(log) and log.links > 1
+fn is_log_shared(folder: StoreFolder, head: Head) -> Bool fails io.Error {
+  file_details.metadata_in(folder.files, log_name(head.generation)) is some(log) and log.links > 1
 }
 
-fn lock(folder: Path) -> io.Lock fails StoreError | io.Error {
-  claim if succeeds { io.Folder.lock(shared: false) returned _ }
-
-  opened = io.Folder.open_to_edit(folder) catch io.Error { reason: :missing, .. } {
+fn open_folder(path: Path) -> StoreFolder fails StoreError | io.Error {
+  files = io.Folder.open_to_edit(path) catch io.Error { reason: :missing, .. } {
     fail StoreError.no_store
   }
 
-  opened.lock()
+  StoreFolder { files, path }
 }
 
-fn head_path(folder: Path) -> Path { "{folder}/head" }
-fn log_name(generation: Int) -> Text { "log.{generation}" }
-fn numbered_log(folder: Path, generation: Int) -> Path { "{folder}/{log_name(generation)}" }
-fn log_path(folder: Path, head: Head) -> Path { numbered_log(folder, head.generation) }
+// The folder is held open, so no other can be given its identity.
+fn StoreFolder.fail_if_replaced(self) fails StoreError | io.Error {
+  opened = file_details.metadata_of(@files)
+  found = file_details.metadata(@path, follow: true) else fail StoreError.replaced
+  if not found.is_same_file(opened) { fail StoreError.replaced }
+}
 
-// The path is that of one of this store's logs, but not the one that the head refers to.
-spec fn is_other_log(path: Path, folder: Path, head: Head) -> Bool {
-  any other: Int {
-    other != head.generation and path == numbered_log(folder, other)
-  }
+fn lock(folder: StoreFolder) -> io.Lock fails io.Error {
+  claim if succeeds { io.Folder.lock(shared: false) returned _ }
+
+  folder.files.lock()
+}
+
+const head_name = "head"
+
+fn log_name(generation: Int) -> Text { "log.{generation}" }
+
+// The name is that of a log, but not the one that the head refers to.
+spec fn is_other_log(name: Str, head: Head) -> Bool {
+  any other: Int { other != head.generation and name == log_name(other) }
 }
 
 fn log_damage(head: Head, problem: Str) -> StoreError {
   :damaged("{log_name(head.generation)} {problem}")
 }
 
-fn read_head(folder: Path) -> Head fails StoreError | io.Error {
+fn read_head(folder: StoreFolder) -> Head fails StoreError | io.Error {
   claim if succeeds {
-    any io.read(path, _) returned saved {
-      path == head_path(folder) and layout.decode_head(saved) == result
+    any io.Folder.read(_, name, _) returned saved {
+      name == head_name and layout.decode_head(saved) == result
     }
   }
 
-  saved = io.read(head_path(folder)) catch io.Error { reason: :missing, .. } {
+  saved = folder.files.read(head_name) catch io.Error { reason: :missing, .. } {
     fail StoreError.no_store
   }
 
   layout.decode_head(saved) else fail StoreError.damaged("head can't be decoded")
 }
 
-fn save_head(folder: Path, head: Head) fails StoreError {
-  claim never uses files except [io.save]
-  claim if succeeds { io.save(_, _, true) returned _ }
-  claim before io.save(path, saved, _) { path == head_path(folder) and saved == head.encode() }
+fn save_head(folder: StoreFolder, head: Head) fails StoreError {
+  claim never uses files except [io.Folder.save]
+  claim if succeeds { io.Folder.save(durable: true) returned _ }
+  claim before io.Folder.save(_, name, saved, _, _) { name == head_name and saved == head.encode() }
 
-  io.save(head_path(folder), head.encode()) catch e { fail StoreError.in_doubt(e) }
+  folder.files.save(head_name, head.encode()) catch e { fail StoreError.in_doubt(e) }
 }
 
 // Replays the log as one transaction, so that what's read meets the same checks as a commit.
-fn load(folder: Path, head: Head) -> Store fails StoreError | io.Error {
-  claim if succeeds { result.folder == folder and result.head == head }
+fn load(folder: StoreFolder, head: Head) -> Replayed fails StoreError | io.Error {
   claim if succeeds {
-    last read_log(folder, head) returned steps
+    last read_log(_, head) returned steps
       and no_records().after(steps).are_in(result.database.tables)
   }
 
   // Whoever renamed this head may not have synced its name yet, or may have been killed first. A
   // commit that has been shown to someone mustn't vanish in a power cut.
-  claim if succeeds { io.sync_parent(head_path(folder)) returned _ }
+  claim if succeeds { io.Folder.sync(_, "") returned _ }
 
   steps = read_log(folder, head)  // This comes first, to open the log before a rewrite removes it.
-  io.sync_parent(head_path(folder))
+  folder.files.sync()
   database = Database().transact(steps) catch _ { fail log_damage(head, "breaks a constraint") }
-  Store { folder, head, database, logged_steps: steps.size, bookmark: none }
+  Replayed { database, logged_steps: steps.size }
 }
 
-fn read_log(folder: Path, head: Head) -> List<Step> fails StoreError | io.Error {
+fn read_log(folder: StoreFolder, head: Head) -> List<Step> fails StoreError | io.Error {
   claim if succeeds {
-    last read_committed(folder, head) returned saved and layout.decode_steps(saved) == result
+    last read_committed(_, head) returned saved and layout.decode_steps(saved) == result
   }
 
   layout.decode_steps(read_committed(folder, head)) else fail log_damage(head, "can't be decoded")
 }
 
 // Returns the committed part of the log, and fails unless that matches the head.
-fn read_committed(folder: Path, head: Head) -> List<u8> fails StoreError | io.Error {
+fn read_committed(folder: StoreFolder, head: Head) -> List<u8> fails StoreError | io.Error {
   claim if succeeds { result.size == head.log_size }
   claim if succeeds and head.log_size > 0 { crc.crc64(0, result) == head.log_checksum }
 
   if head.log_size == 0 { return [] }  // The first commit makes the file.
 
-  log = io.open(log_path(folder, head)) catch io.Error { reason: :missing, .. } {
+  log = folder.files.open(log_name(head.generation)) catch io.Error { reason: :missing, .. } {
     fail log_damage(head, "is missing")
   }
 
@@ -262,22 +285,22 @@ fn read_committed(folder: Path, head: Head) -> List<u8> fails StoreError | io.Er
 // log up to this size is checked at every commit, whatever they say.
 const always_checked_size = 65_536
 
-spec fn is_log_checked(folder: Path, head: Head) -> Bool {
-  read_committed(folder, head) returned _
+spec fn is_log_checked(head: Head) -> Bool {
+  read_committed(_, head) returned _
     or (head.log_size > always_checked_size
-      and any io.open_appender returned log { log.change is :same })
+      and any io.Folder.open_appender returned log { log.change is :same })
 }
 
 // Makes the steps durable, and returns a head that includes them.
 fn append(
-  folder: Path,
+  folder: StoreFolder,
   head: Head,
   steps: [Step],
   take bookmark: io.Bookmark?,
 ) -> (Head, io.Bookmark?) fails StoreError | io.Error {
   claim never uses files except [
     files.read,
-    io.open_appender,
+    io.Folder.open_appender,
     io.Appender.cut_to,
     io.Appender.add,
     io.Appender.sync,
@@ -287,24 +310,23 @@ fn append(
   claim if succeeds { result.0 == head.extended(layout.encode_steps(steps)) }
 
   // What's synced is the committed bytes, untouched, and then these steps.
+  claim before io.Folder.open_appender(path: opened) { opened == log_name(head.generation) }
   claim before io.Appender.cut_to(_, size) { size == head.log_size }
   claim before io.Appender.add(log, _) { log.size == head.log_size }
   claim if succeeds {
     any io.Appender.sync(log) returned _ {
-      log.file.name == log_path(folder, head).display()
-        and log.added == layout.encode_steps(steps)
-        and log.synced_size == result.0.log_size
+      log.added == layout.encode_steps(steps) and log.synced_size == result.0.log_size
     }
   }
 
   // The log isn't touched until its checksum has been checked, or its size and times have.
-  claim before io.Appender.cut_to(_, _) { is_log_checked(folder, head) }
-  claim before io.Appender.add(_, _) { is_log_checked(folder, head) }
+  claim before io.Appender.cut_to(_, _) { is_log_checked(head) }
+  claim before io.Appender.add(_, _) { is_log_checked(head) }
 
   // The log may have been damaged since it was loaded, and then these steps could never be read.
-  path = log_path(folder, head)
-  if head.log_size > 0 and not io.exists(path) { fail log_damage(head, "is missing") }
-  var log = io.open_appender(path, bookmark)
+  name = log_name(head.generation)
+  if head.log_size > 0 and not folder.files.exists(name) { fail log_damage(head, "is missing") }
+  var log = folder.files.open_appender(name, bookmark)
   if log.change is not :same or head.log_size <= always_checked_size {
     _ = read_committed(folder, head)
   }
@@ -318,48 +340,46 @@ fn append(
 }
 
 // Makes the steps durable as the whole of a new log, and returns a head that refers to it.
-fn rewrite(folder: Path, head: Head, steps: [Step]) -> Head fails StoreError | io.Error {
-  claim never uses files except [files.read, io.remove, io.stage, io.sync_parent]
+fn rewrite(folder: StoreFolder, head: Head, steps: [Step]) -> Head fails StoreError | io.Error {
+  claim never uses files except [files.read, io.Folder.remove, io.Folder.stage, io.Folder.sync]
   claim if succeeds {
-    io.stage(_, _, _, true) returned _ and io.sync_parent returned _
+    io.Folder.stage(durable: true) returned _ and io.Folder.sync(_, "") returned _
   }
 
   claim if succeeds {
-    any io.stage(_, contents, at, _) returned _ {
+    any io.Folder.stage(data: contents, at: at) returned _ {
       contents == layout.encode_steps(steps)
-        and at == log_path(folder, result)
+        and at == log_name(result.generation)
         and result.log_size == contents.size
         and result.log_checksum == crc.crc64(0, contents)
     }
   }
 
   // The log in use is sound, and stays as it is until the head has moved on.
-  claim before io.stage(_, _, _, _) { read_committed(folder, head) returned _ }
-  claim before io.stage(_, _, at, _) { is_other_log(at, folder, head) }
-  claim before io.remove(path, _) { is_other_log(path, folder, head) }
-  claim before io.sync_parent(path) { io.stage(at: path) returned _ }
+  claim before io.Folder.stage(at: _) { read_committed(_, head) returned _ }
+  claim before io.Folder.stage(at: name) { is_other_log(name, head) }
+  claim before io.Folder.remove(_, name, _) { is_other_log(name, head) }
+  claim before io.Folder.sync(_, _) { io.Folder.stage returned _ }
 
   _ = read_committed(folder, head)  // A damaged log is reported, and not replaced.
 
   contents = layout.encode_steps(steps)
   new_head = Head { commits: head.commits, generation: head.generation + 1 }.extended(contents)
-  path = log_path(folder, new_head)
-  io.remove(path, durable: false)  // An unfinished commit may have left one.
-  io.stage(log_path(folder, head), contents, at: path)
-  io.sync_parent(path)
+  name = log_name(new_head.generation)
+  folder.files.remove(name, durable: false)  // An unfinished commit may have left one.
+  folder.files.stage(log_name(head.generation), contents, at: name)
+  folder.files.sync()
   new_head
 }
 
 // A crash can leave the log from before a rewrite, or the new one from a rewrite that didn't
 // finish.
-fn remove_unused_logs(folder: Path, head: Head) fails io.Error {
-  claim never uses files except [files.read, io.remove]
-  claim before io.remove(path, _) { is_other_log(path, folder, head) }
+fn remove_unused_logs(folder: StoreFolder, head: Head) fails io.Error {
+  claim never uses files except [files.read, io.Folder.remove]
+  claim before io.Folder.remove(_, name, _) { is_other_log(name, head) }
 
-  for name in io.list_names(folder) {
+  for name in folder.files.list_names() {
     generation = name.trim_prefix("log.").parse_digits(10) else continue
-    if generation != head.generation and name == log_name(generation) {
-      io.remove(numbered_log(folder, generation))
-    }
+    if generation != head.generation and name == log_name(generation) { folder.files.remove(name) }
   }
 }

@@ -54,7 +54,7 @@ test "a change to any committed byte is reported, and so is a cut" {
 test "a log that has an orphan is refused, even with the right checksum" {
   store = store_with_panel()
   orphan = Step.add_outlet("o", Outlet { circuit: "c", label: "" })
-  save_head("db", append("db", store.head, [orphan], none).0)
+  save_head(store.folder, append(store.folder, store.head, [orphan], none).0)
   expect open("db") fails :damaged("log.0 breaks a constraint")
 }
 
@@ -102,13 +102,28 @@ test "a run that's behind a rewrite catches up, even if the new log has the same
   expect second.head.generation == 1 and second.head.log_size == first.head.log_size
 
   _ = first.commit([:add_panel("b", "a")])
-  panels = open("db").database.tables.panels
+  store = open("db")
+  panels = store.database.tables.panels
   expect panels["a"].name == "z" and panels["b"].name == "a"
 }
 
-test "a run catches up with a store that was made again, even at the same number and size" {
-  first = store_with_panel()
+test "a run stops if its folder is removed, even if another is made in its place" {
+  store = store_with_panel()
   io.remove_tree("db")
+  if each(false, true) { _ = store_with_panel() }
+
+  files = copy Fs.files
+  expect store.commit(add_panel("b")) fails :replaced
+  expect Fs.files == files
+}
+
+fn remove_files(folder: Path) {
+  for name in io.list_names(folder) { io.remove("{folder}/{name}") }
+}
+
+test "a run catches up with a store made again in its folder, even at the same number and size" {
+  first = store_with_panel()
+  remove_files("db")
   create("db")
   _ = open("db").commit(add_panel("z"))
   expect panel_ids(first.commit(add_panel("b"))) == ["b", "z"]
@@ -142,7 +157,7 @@ test "a rewrite keeps sizes, and doesn't take them for history" {
 test "a log that has a pole beyond its panel's size is refused, even with the right checksum" {
   store = store_with_panel().commit([:size_panel("a", 6)])
   circuit = Circuit { slot: Slot { panel: "a", position: whole_space(7) }, label: "" }
-  save_head("db", append("db", store.head, [:add_circuit("c", circuit)], none).0)
+  save_head(store.folder, append(store.folder, store.head, [:add_circuit("c", circuit)], none).0)
   expect open("db") fails :damaged("log.0 breaks a constraint")
 }
 
@@ -217,7 +232,7 @@ test "a long log that nobody else has touched isn't read again at each commit" {
 test "a log that doesn't hold whole steps is refused, even with the right checksum" {
   store = store_with_panel()
   Fs.files["db/log.0"].truncate(store.head.log_size - 1)
-  save_head("db", Head { commits: 1 }.extended(io.read("db/log.0")))
+  save_head(store.folder, Head { commits: 1 }.extended(io.read("db/log.0")))
   expect open("db") fails :damaged("log.0 can't be decoded")
 }
 
@@ -245,7 +260,7 @@ type StoreNumber = Int where 0 <= it < 3
 
 type Event =
   | commit(to: StoreNumber, is_padded: Bool)
-  | replace(from: StoreNumber, to: StoreNumber, is_linked: Bool)
+  | replace(from: StoreNumber, to: StoreNumber, is_linked: Bool, keeps_folder: Bool)
 
 type Events = List<Event> where it.size <= 12
 
@@ -266,11 +281,15 @@ test "however stores are copied, a commit changes just the one that it's made to
         sessions.insert(to, sessions.remove(to).commit(add_panel(id) + padding))
         expected[to].push(id)
       }
-      :replace(from, to, is_linked) => if from != to {
+      :replace(from, to, is_linked, keeps_folder) => if from != to {
         (source, target) = (numbered_store(from), numbered_store(to))
-        io.remove_tree(target)
+        if keeps_folder { remove_files(target) } else { io.remove_tree(target) }
         if is_linked { link_files(source, target) } else { copy_files(source, target) }
         expected[to] = expected[from]
+        if not keeps_folder {
+          expect sessions.remove(to).commit(add_panel("lost")) fails :replaced
+          sessions.insert(to, open(target))
+        }
       }
     }
 
