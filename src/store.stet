@@ -177,8 +177,9 @@ fn is_mostly_history(logged_steps: Int, records: Int) -> Bool {
 
 // A copy of the store that's made of hard links has this same file as its log. What follows our
 // committed bytes may then be that store's commits, so the file can't be cut or added to.
-fn is_log_shared(folder: StoreFolder, head: Head) -> Bool fails io.Error {
-  file_details.metadata_in(folder.files, log_name(head.generation)) is some(log) and log.links > 1
+fn is_log_shared(folder: StoreFolder, head: Head) -> Bool fails StoreError | io.Error {
+  name = folder.real_name(log_name(head.generation))
+  file_details.metadata_in(folder.files, name) is some(log) and log.links > 1
 }
 
 fn open_folder(path: Path) -> StoreFolder fails StoreError | io.Error {
@@ -194,6 +195,18 @@ fn StoreFolder.fail_if_replaced(self) fails StoreError | io.Error {
   opened = file_details.metadata_of(@files)
   found = file_details.metadata(@path, follow: true) else fail StoreError.replaced
   if not found.is_same_file(opened) { fail StoreError.replaced }
+}
+
+// An open folder follows no link, but a store's file may be a link to another file in its folder.
+fn StoreFolder.real_name(self, name: Str) -> Text fails StoreError | io.Error {
+  if @files.stat(name)?.kind is not some(:link) { return name }
+  target = file_details.resolve_inside_text(@path, name, :follow)
+  @fail_if_replaced()  // That went by the path, and so may have read another store's link.
+  target
+}
+
+spec fn is_real_name(found: Str, name: Str) -> Bool {
+  any StoreFolder.real_name(_, given) returned real { given == name and real == found }
 }
 
 fn lock(folder: StoreFolder) -> io.Lock fails io.Error {
@@ -218,23 +231,26 @@ fn log_damage(head: Head, problem: Str) -> StoreError {
 fn read_head(folder: StoreFolder) -> Head fails StoreError | io.Error {
   claim if succeeds {
     any io.Folder.read(_, name, _) returned saved {
-      name == head_name and layout.decode_head(saved) == result
+      is_real_name(name, head_name) and layout.decode_head(saved) == result
     }
   }
 
-  saved = folder.files.read(head_name) catch io.Error { reason: :missing, .. } {
+  saved = folder.files.read(folder.real_name(head_name)) catch io.Error { reason: :missing, .. } {
     fail StoreError.no_store
   }
 
   layout.decode_head(saved) else fail StoreError.damaged("head can't be decoded")
 }
 
-fn save_head(folder: StoreFolder, head: Head) fails StoreError {
-  claim never uses files except [io.Folder.save]
+fn save_head(folder: StoreFolder, head: Head) fails StoreError | io.Error {
+  claim never uses files except [files.read, io.Folder.save]
   claim if succeeds { io.Folder.save(durable: true) returned _ }
-  claim before io.Folder.save(_, name, saved, _, _) { name == head_name and saved == head.encode() }
+  claim before io.Folder.save(_, name, saved, _, _) {
+    is_real_name(name, head_name) and saved == head.encode()
+  }
 
-  folder.files.save(head_name, head.encode()) catch e { fail StoreError.in_doubt(e) }
+  target = folder.real_name(head_name)
+  folder.files.save(target, head.encode()) catch e { fail StoreError.in_doubt(e) }
 }
 
 // Replays the log as one transaction, so that what's read meets the same checks as a commit.
@@ -269,7 +285,9 @@ fn read_committed(folder: StoreFolder, head: Head) -> List<u8> fails StoreError 
 
   if head.log_size == 0 { return [] }  // The first commit makes the file.
 
-  log = folder.files.open(log_name(head.generation)) catch io.Error { reason: :missing, .. } {
+  log = folder.files.open(
+    folder.real_name(log_name(head.generation))
+  ) catch io.Error { reason: :missing, .. } {
     fail log_damage(head, "is missing")
   }
 
@@ -310,7 +328,10 @@ fn append(
   claim if succeeds { result.0 == head.extended(layout.encode_steps(steps)) }
 
   // What's synced is the committed bytes, untouched, and then these steps.
-  claim before io.Folder.open_appender(path: opened) { opened == log_name(head.generation) }
+  claim before io.Folder.open_appender(path: opened) {
+    is_real_name(opened, log_name(head.generation))
+  }
+
   claim before io.Appender.cut_to(_, size) { size == head.log_size }
   claim before io.Appender.add(log, _) { log.size == head.log_size }
   claim if succeeds {
@@ -324,7 +345,7 @@ fn append(
   claim before io.Appender.add(_, _) { is_log_checked(head) }
 
   // The log may have been damaged since it was loaded, and then these steps could never be read.
-  name = log_name(head.generation)
+  name = folder.real_name(log_name(head.generation))
   if head.log_size > 0 and not folder.files.exists(name) { fail log_damage(head, "is missing") }
   var log = folder.files.open_appender(name, bookmark)
   if log.change is not :same or head.log_size <= always_checked_size {
@@ -367,7 +388,7 @@ fn rewrite(folder: StoreFolder, head: Head, steps: [Step]) -> Head fails StoreEr
   new_head = Head { commits: head.commits, generation: head.generation + 1 }.extended(contents)
   name = log_name(new_head.generation)
   folder.files.remove(name, durable: false)  // An unfinished commit may have left one.
-  folder.files.stage(log_name(head.generation), contents, at: name)
+  folder.files.stage(folder.real_name(log_name(head.generation)), contents, at: name)
   folder.files.sync()
   new_head
 }

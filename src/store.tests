@@ -236,6 +236,20 @@ test "a log that doesn't hold whole steps is refused, even with the right checks
   expect open("db") fails :damaged("log.0 can't be decoded")
 }
 
+test "a store's file may be a link to another file in its folder, but not to one outside" {
+  _ = store_with_panel()
+  name = each("head", "log.0")
+  io.rename("db/{name}", "outside")
+  file_details.make_symlink("../outside", "db/{name}")
+  expect open("db") fails io.Error { reason: :denied, .. }
+
+  io.remove("db/{name}")
+  io.rename("outside", "db/inside")
+  file_details.make_symlink("./inside", "db/{name}")
+  _ = open("db").commit(add_panel("b") + either_commit())
+  expect panel_ids(open("db")) == ["a", "b"]
+}
+
 // Makes a snapshot as `cp -al` does.
 fn link_files(from: Path, to: Path) {
   io.make_folders(to)
