@@ -557,3 +557,62 @@ test "a script fails in just the same way with a note on each line" with scenari
     expect run_script(lines.map(line => "{line}{note}").join("\n")) == plain
   })
 }
+
+fn unclear_note(line: Int) -> CommandResult {
+  failure(
+    2,
+    "line {line}: is that # a word or a note? Either quote the word, or write the note as `# text`",
+  )
+}
+
+test "a label or a name doesn't lose its number to a note" with scenarios {
+  with_house(() => {
+    line = each(
+      "label circuit oven Bedroom #2",
+      "add outlet o oven #3",
+      "add outlet o oven #",
+      "add circuit d main 3 #12 AWG",
+      "add panel n Panel #2",
+    )
+    expect run_script("{line}\ncommit") == unclear_note(1)
+    expect run_command("check db").stdout == house_totals
+  })
+}
+
+const numbered_rooms = """
+  #Traced today
+  add panel main "Panel #2" # in the garage
+  size panel main 3 #counted
+  add circuit bed main 1 "Bedroom #2"
+  add circuit hall main 2 \\#12 #\tthe gauge, not #14
+  add outlet desk bed Bed#2
+  add outlet lamp bed Lamp # 2
+  commit #done
+  label circuit bed Bedroom #2
+  commit
+  """
+
+const numbered_schedule = """
+  Panel #2 (panel main), 3 spaces, 1 free
+  Position  Circuit  Outlet  Label
+         1  bed              Bedroom #2
+                     desk    Bed#2
+                     lamp    Lamp
+         2                   (free)
+         3  hall             #12
+
+  """
+
+test "only add, rename and label need a space and some text after a note's #" with scenarios {
+  scenarios.run(main, autostart: false, files: [("job", numbered_rooms)], () => {
+    expect run_command("init db") == CommandResult {}
+    expect run_command("run db job") == CommandResult { ..unclear_note(9), stdout: "committed 1\n" }
+    expect run_script("delete outlet lamp\nadd outlet fan bed #3\ncommit\n") == unclear_note(2)
+
+    moved = "move circuit hall main 3 #retest\ncommit #\nadd circuit den main 2 #12 AWG\ncommit\n"
+    expect run_script(moved) == CommandResult { ..unclear_note(3), stdout: "committed 2\n" }
+    expect run_script("rename panel main Panel #3 # relabelled\ncommit\n") == unclear_note(1)
+    expect run_script("add outlet fan bed # \r\ncommit\r\n") == unclear_note(1)
+    expect run_command("show db") == CommandResult { stdout: numbered_schedule }
+  })
+}
