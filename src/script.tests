@@ -198,8 +198,24 @@ table Key   | text: Str {
 
 fn typed(keys: [Key]) -> Text { keys.map(key => key.text).join("") }
 
-// Expects the word to stand for this text, as each kind of id and as a label.
+// Expects the word to be refused as an id, a name or a label, and even as one word too many.
+fn expect_refused(word: Str) {
+  for start in [
+    "add panel p", "add circuit c p 1", "add outlet o c", "rename panel p", "label outlet o",
+  ] {
+    expect parse("{start} {word}") fails _
+    expect parse("{start} Bedroom {word}") fails _
+  }
+
+  expect parse("add outlet {word} c") fails _
+  expect parse("add outlet o {word} Lamp") fails _
+}
+
+// Expects the word to stand for this text, as each kind of id and as a label. One that could be
+// taken for a note has to be refused instead.
 fn expect_means(word: Str, text: Str) {
+  if word.starts_with("#") { return expect_refused(word) }
+
   expect step_of("label outlet o {word}") == :label_outlet("o", text)
   if unicode.trim(text).is_empty() { return }
 
@@ -213,11 +229,11 @@ fn expect_means(word: Str, text: Str) {
     == :add_outlet(text, Outlet { circuit: text, label: text })
 }
 
-test "a word with no backslash, and no quote mark or # at its start, is saved as typed" (
+test "a word with no backslash, and no quote mark at its start, is saved as typed or refused" (
   keys: List<Key>,
 ) {
   bare = typed(keys.filter(key => key is not :space | :backslash))
-  word = bare.trim_start_chars(ascii_set(`'"#`))
+  word = bare.trim_start_chars(ascii_set(`'"`))
   if not word.is_empty() { expect_means(word, word) }
 }
 
@@ -236,7 +252,6 @@ test "a quotation starts at the start of a word, or after a quotation or an esca
     match piece {
       :bare(keys) => for key in keys {
         if key is :space | :backslash or (may_quote and key is :single | :double) { continue }
-        if key == :hash and word.is_empty() { continue }  // That would start a note.
         (word, text, may_quote) = (word + key.text, text + key.text, false)
       }
       :escaped(key) => (word, text, may_quote) = ("{word}\\{key.text}", text + key.text, true)
