@@ -1,10 +1,7 @@
 # Notes
 
 ## Open questions about the spec
-- Is it right that `add outlet o c #3` now commits with no label? It used to save the label `#3`,
-  and rule 9 says that a label is saved as typed or is refused. I took `#3` for a note and not a
-  label, since nothing tells it from the note in `commit #done`. Likewise `add panel p Panel #2` was
-  refused, and now saves the name `Panel`. Scripts that mean the `#` need `\#3` or `"Panel #2"`.
+None.
 
 ## Rules that must always hold
 1. No two panels have the same name, and no two circuits ever take the same half of a space in one
@@ -38,6 +35,7 @@
 - A script's lines end with LF or CR LF. A CR within a line is an error, even in a comment or a note.
 - A line that isn't UTF-8 is an error, even if that's only in a comment or a note.
 - An escaped space is part of its word, so no note begins after it. `Lamp\ #2` is `Lamp #2`.
+- Spaces of any Unicode kind aren't text, so a note of only those is refused where `#` alone is.
 - A quotation that's left open runs on over any `#`, so a quote mark after that can close it.
 - A transaction that's refused over an id names only the first such step, and no other fault.
 - A `commit` with no steps is acknowledged, and takes a number like any other.

@@ -552,7 +552,7 @@ test "a script fails in just the same way with a note on each line" with scenari
     wrong = each("delete outlet lamp", "move circuit oven main 1", "size panel main 0", "mvoe", "")
     lines = ["delete panel barn", "rollback", wrong, "add outlet fan attic", "commit"]
     plain = run_script(lines.join("\n"))
-    note = each(" # commit", ` #\`, "\t# 'open", ` # "open`)
+    note = each(" # commit", ` # \`, "\t# 'open", ` # "open`)
     expect plain.exit_code != 0
     expect run_script(lines.map(line => "{line}{note}").join("\n")) == plain
   })

@@ -5,9 +5,9 @@ const separators = ascii_set(" \t\r\n")
 const bare_text_ends = ascii_set(" \t\r\n\\")
 const escapes_in_double_quotes = ascii_set("\"\\$`")
 
-// Returns the words that come before any note, which begins at a # where a word would. Returns none
-// if one of them has a quotation or an escape that isn't finished.
-pub fn split(line: Str) -> List<Text>? {
+// Returns the words, and then what follows the # of any note, which begins where a word would.
+// Returns none if a word has a quotation or an escape that isn't finished.
+pub fn split(line: Str) -> (List<Text>, Str?)? {
   var words = List<Text>(), rest = line.trim_start_chars(separators)
   while rest.get(0) is some(first) and first != '#' {
     (word, after) = try first_word(rest)
@@ -15,7 +15,7 @@ pub fn split(line: Str) -> List<Text>? {
     rest = after.trim_start_chars(separators)
   }
 
-  words
+  (words, rest.strip_prefix("#"))
 }
 
 // The text starts with a word of this size, which has no backslash and no quote mark at its start.

@@ -15,6 +15,7 @@ pub type SyntaxError =
   | carriage_return
   | open_quote
   | control_character
+  | unclear_note
   | blank_id
   | blank_name
   | bad_position(Text)
@@ -41,6 +42,8 @@ pub fn SyntaxError.message(self) -> Text {
     :carriage_return => "a line has to end with LF or CR LF, and not with CR alone"
     :open_quote => "a quote or an escape isn't finished"
     :control_character => "a word has a control character in it"
+    :unclear_note =>
+      "is that # a word or a note? Either quote the word, or write the note as `# text`"
     :blank_id => "an id can't be blank"
     :blank_name => "a panel's name can't be blank"
     :bad_position(word) =>
@@ -59,9 +62,16 @@ pub fn parse(line: [u8]) -> Statement? fails SyntaxError {
   if text.trim().has('\r') { fail SyntaxError.carriage_return }
   if text.is_blank() or text.trim_start().starts_with("#") { return none }
 
-  words = quoting.split(text) else fail SyntaxError.open_quote
+  (words, note) = quoting.split(text) else fail SyntaxError.open_quote
   if words.any(word => word.chars.any(c => c.is_unsafe_to_print())) {
     fail SyntaxError.control_character
+  }
+
+  // These statements end with a name or a label, which a note such as #2 may be meant as part of.
+  if words is ["add" | "rename" | "label", ..]
+      and note is some(after)
+      and not is_clear_note(after) {
+    fail SyntaxError.unclear_note
   }
 
   match words {
@@ -69,6 +79,11 @@ pub fn parse(line: [u8]) -> Statement? fails SyntaxError {
     ["rollback"] => :rollback
     else => :step(parse_step(words))
   }
+}
+
+// What follows the # is a space or a tab, and then some text.
+fn is_clear_note(note: Str) -> Bool {
+  note.get(0) is some(' ' | '\t') and not unicode.trim(note).is_empty()
 }
 
 fn parse_step(words: [Text]) -> Step fails SyntaxError {

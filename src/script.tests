@@ -7,7 +7,7 @@ const slot = Slot { panel: "p", position: position.whole_space(12) }
 test step_of {
   `add panel p "Main house"`    => :add_panel("p", "Main house")
   "add circuit c p 12"          => :add_circuit("c", Circuit { slot, label: "" })
-  "add circuit c p 12 #2"       => :add_circuit("c", Circuit { slot, label: "" })
+  "add circuit c p 12 # 2"      => :add_circuit("c", Circuit { slot, label: "" })
   `add circuit c p 12 \#2`      => :add_circuit("c", Circuit { slot, label: "#2" })
   "add outlet o c"              => :add_outlet("o", Outlet { circuit: "c", label: "" })
   `add outlet o c "Zoë's desk"` => :add_outlet("o", Outlet { circuit: "c", label: "Zoë's desk" })
@@ -30,13 +30,31 @@ test "a quote mark within a word is part of it" {
 }
 
 test "a statement may be followed by a note, which may hold whatever a comment may" {
-  text = each("", "2", " commit", " Bob's", ` 4" "`, ` C:\`, " # twice", " \t\u{1b}\u{202e}", " \r")
+  text = each("\t2", " commit", " Bob's", ` 4" "`, ` C:\`, " # twice", " \t\u{1b}\u{202e}", " 2\r")
   note = "{each(" ", "\t", " \t ")}#{text}"
   expect parse(note) is none
   expect parse("commit{note}") == :commit and parse("rollback{note}") == :rollback
   expect step_of("add panel p Panel{note}") == :add_panel("p", "Panel")
   expect step_of("add outlet o c{note}") == :add_outlet("o", Outlet { circuit: "c", label: "" })
   expect step_of("label outlet o ''{note}") == :label_outlet("o", "")
+}
+
+test "a # with no space and text after it is refused in add, rename and label, and only there" {
+  note =
+    "{each(" ", "\t", " \t ")}#{each("", "2", "12 AWG", "# 2", "\u{a0}2", " \t", " \r", " \u{a0}")}"
+  for line in [
+    "add panel p Panel",
+    "add outlet o c",
+    "rename panel p A",
+    "'label' outlet o ''",
+    "label outlet o",
+  ] {
+    expect parse("{line}{note}") fails :unclear_note
+  }
+
+  for line in ["", "commit", "rollback", "size panel p 4", "move outlet o c", "delete outlet add"] {
+    expect parse("{line}{note}") == parse(line)
+  }
 }
 
 test "a note may hold nothing that a comment may not" {
@@ -288,15 +306,22 @@ fn outcome_of(line: Str) -> Outcome {
   :read(statement)
 }
 
-test "a note changes neither what a line means nor what's wrong with it" (
+test "a note changes neither what a line means nor what's wrong with it, unless it's unclear" (
   opening: Opening,
   keys: List<Key>,
   note: List<Key>,
 ) {
-  line = opening.text + typed(keys)
-  alone = outcome_of(line)
-
   // What follows an open quotation or escape is part of a word, and a blank line has no statement.
-  if alone == :wrong(:open_quote) or line.is_blank() { return }
-  expect outcome_of("{line}{each(" ", "\t")}#{typed(note)}") == alone
+  line = opening.text + typed(keys)
+  (_, first_note) = quoting.split(line) else return
+  if line.is_blank() { return }
+
+  // If the line has a note already, that one runs on over this one.
+  noted = "{line}{each(" ", "\t")}#{typed(note)}"
+  statement = if first_note is some(text) { line[..line.size - text.size - 1] } else { line[..] }
+  after = noted[statement.size..].trim_start()[1..]
+  is_clear =
+    after.get(0) is some(' ' | '\t') and after.chars.any(c => c is not ' ' | '\t' | '\u{a0}')
+  is_refused = opening is :panel | :circuit | :outlet and not is_clear
+  expect outcome_of(noted) == if is_refused { :wrong(:unclear_note) } else { outcome_of(statement) }
 }
