@@ -23,6 +23,7 @@ None.
 13. Nothing in a note is ever run, and a note never affects another line.
 14. No shared half of a space gets two lines in one refusal.
 15. A run never changes any store but the one that it opened.
+16. Every transaction that's committed is one that I wrote, word for word.
 
 ## Other rules
 - The user chooses ids, and each is judged at its step. Adding one that's in use, or changing or

@@ -64,16 +64,35 @@ fn perform(command: Command) {
 
   match command {
     :init(folder) => store.create(folder.path())
-    :run(folder, script) => session.run(folder.path(), open_script(script))
+    :run(folder, script) => session.run(folder.path(), open_script(script?.path()))
     :show(folder, panel) => show(folder.path(), panel)
     :check(folder) => check(folder.path())
   }
 }
 
-// Reads standard input if there's no file.
-fn open_script(script: cli.File?) -> io.Reader {
-  file = script else return io.stdin()
-  io.reader(file.path()) catch e { fail SessionError.unreadable(e) }
+// Reads standard input if there's no path. A pipe or a terminal is read as the run goes on, but a
+// file is read whole before it begins, so that saving the file can't change the run.
+fn open_script(script: Path?) -> io.Reader {
+  {
+    before = stat_of_file(script)
+    var input = io.reader_or_stdin(script)
+
+    // A Reader has no size for standard input that's partly read or open for writing.
+    size = input.size() else before?.size else return input
+    _ = input.fill(size + 1)  // This meets the end, so nothing that's added later is read.
+    if stat_of_file(script) != before { fail SessionError.changed }
+    input
+  } catch io.Error(e) {
+    fail SessionError.unreadable(e)
+  }
+}
+
+// Returns none unless the script is a regular file. Standard input may be one that we can't look
+// up.
+fn stat_of_file(script: Path?) -> io.Stat? fails io.Error {
+  path: Path = script else "/dev/stdin"
+  found = try (io.stat(path) catch io.Error { reason: :denied, .. } { none })
+  if found.kind == :file { found } else { none }
 }
 
 fn show(folder: Path, panel: Text?) {
@@ -103,6 +122,8 @@ fn explain_command(error: CommandError) -> (u8, Text) {
 fn explain_session(error: SessionError) -> (u8, Text) {
   match error {
     :unreadable(e) => (exit_bad_input, "{e}")
+    :changed =>
+      (exit_bad_input, "the script changed while it was being read, so none of it was run")
     :bad_line(line, problem) => (exit_bad_input, "line {line}: {problem.message()}")
     :unfinished(line) =>
       (exit_bad_input, "the transaction from line {line} has no commit, so it changed nothing")

@@ -100,8 +100,8 @@ test "whenever its path is switched, a run changes just one store" with scenario
       return
     }
 
-    // The first operation opens the store, so only a switch before that one makes it a run on b.
-    expect is_b_changed == (operation == 1) and is_a_changed != is_b_changed
+    // The second operation opens the store, so only a switch before that one makes it a run on b.
+    expect is_b_changed == (operation <= 2) and is_a_changed != is_b_changed
     expect outcome == CommandResult { stdout: "committed 2\n" }
     expect run_command(if is_a_changed { "check a" } else { "check current" }).stdout
       == "ok at commit 2: 1 panel, 0 circuits, 0 outlets\n"

@@ -9,6 +9,7 @@ import ./store { Store }
 
 pub type SessionError =
   | unreadable(io.Error)
+  | changed
   | bad_line(line: Int, SyntaxError)
   | unfinished(first_line: Int)
   | refused(line: Int, reasons: List<Text>)
