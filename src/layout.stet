@@ -38,6 +38,11 @@ pub spec fn Head.has_log_of(self, other: Head) -> Bool {
   self == Head { ..other, commits: @commits }
 }
 
+// The log begins with bytes that match this head.
+pub spec fn Head.is_start_of(self, log: [u8]) -> Bool {
+  @log_size <= log.size and crc.crc64(0, log[..@log_size]) == @log_checksum
+}
+
 spec fn written_steps(steps: [Step]) -> [u8] { steps.flat_map(step => bytes.written(step)) }
 
 pub fn encode_steps(steps: [Step]) -> List<u8> {

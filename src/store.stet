@@ -113,6 +113,17 @@ pub fn Store.commit(take self, steps: [Step]) -> Store {
       }
   }
 
+  // If the log still begins with the steps that it has replayed, it reads only those that follow.
+  claim before layout.decode_steps(encoded) {
+    last read_committed returned saved
+      and if (old @head).is_start_of(saved) { encoded == saved[(old @head).log_size..] }
+  }
+
+  // Whenever another run has committed, all of the log is checked before anything is judged.
+  claim before Database.transact(_, _) {
+    last read_head returned latest and (latest == old @head or read_committed(_, latest) returned _)
+  }
+
   // It adds just this transaction's steps, or else writes the records that those ended with.
   claim before append(_, _, added, _) { added == steps }
   claim before rewrite(_, _, records) {

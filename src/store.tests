@@ -219,6 +219,30 @@ test "a change that the disk's times don't show is found in a short log, and bef
   expect store.commit(List.filled(step_count, Step.rename_panel("a", "z"))) fails :damaged(_)
 }
 
+test "after another run's commit, a change that the disk's times don't show is found anywhere" {
+  store = store_to_damage()
+  latest = open("db").commit(each([], add_panel("c"))).head
+  at = each(0, store.head.log_size - 1, latest.log_size - 1)
+  Fs.files["db/log.0"][at] ^= 1
+
+  files = copy Fs.files
+  steps = if each(false, true) { either_commit() } else { add_panel("a") }  // That one is refused.
+  expect store.commit(steps) fails :damaged("log.0 has the wrong checksum")
+  expect Fs.files == files
+}
+
+test "what another run has added is refused if it's unsound, even with the right checksum" {
+  store = store_with_panel()
+  (added, problem) = each(
+    (layout.encode_steps(add_panel("a")), "breaks a constraint"),
+    (layout.encode_steps([:add_panel("b", "a")]), "breaks a constraint"),
+    (copy layout.encode_steps(add_panel("b"))[..3], "can't be decoded"),
+  )
+  Fs.files["db/log.0"].extend(added)
+  save_head(store.folder, store.head.extended(added))
+  expect store.commit([]) fails :damaged(reason) and reason == "log.0 {problem}"
+}
+
 test "a long log that nobody else has touched isn't read again at each commit" {
   store = store_with_panel().commit([:add_panel("b", "b".repeat(100_000))])
   before = Disk.read_at.calls.size
