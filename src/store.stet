@@ -18,7 +18,7 @@ import file_trees
 import io
 import ./database { Database }
 import ./layout { Head }
-import ./meaning { no_records }
+import ./meaning { Records, no_records }
 import ./steps { Step }
 
 pub type StoreError =
@@ -99,7 +99,7 @@ pub fn Store.commit(take self, steps: [Step]) -> Store {
   claim before remove_unused_logs(_, _) { save_head returned _ }
 
   // It builds on the head that's in the file once it has the store to itself. What it remembers is
-  // used only if that's the very same head.
+  // used as it stands only if that's the very same head.
   claim before read_head(_) { lock returned _ and StoreFolder.fail_if_replaced returned _ }
   claim before append(_, head, _, _) { last read_head returned latest and head == latest }
   claim before rewrite(_, head, _) { last read_head returned latest and head == latest }
@@ -109,7 +109,9 @@ pub fn Store.commit(take self, steps: [Step]) -> Store {
       and if latest == old @head {
         identical(base, old @database)
       } else {
-        any load(_, head) returned loaded { head == latest and identical(base, loaded.database) }
+        any Store.catch_up(_, head) returned caught_up {
+          head == latest and identical(base, caught_up.database)
+        }
       }
   }
 
@@ -153,8 +155,7 @@ pub fn Store.commit(take self, steps: [Step]) -> Store {
   Store { folder, head, database, logged_steps, bookmark } = if latest == @head {
     take self
   } else {
-    Replayed { database: loaded, logged_steps: count } = load(@folder, latest)
-    Store { ..self, head: latest, database: loaded, logged_steps: count, bookmark: none }
+    @catch_up(latest)
   }
 
   next = database.transact(steps)
@@ -267,26 +268,66 @@ fn save_head(folder: StoreFolder, head: Head) fails StoreError | io.Error {
 // Replays the log as one transaction, so that what's read meets the same checks as a commit.
 fn load(folder: StoreFolder, head: Head) -> Replayed fails StoreError | io.Error {
   claim if succeeds {
-    last read_log(_, head) returned steps
+    last read_committed(_, head) returned saved
+      and layout.decode_steps(saved) is some(steps)
       and no_records().after(steps).are_in(result.database.tables)
   }
 
-  // Whoever renamed this head may not have synced its name yet, or may have been killed first. A
-  // commit that has been shown to someone mustn't vanish in a power cut.
   claim if succeeds { io.Folder.sync(_, "") returned _ }
 
-  steps = read_log(folder, head)  // This comes first, to open the log before a rewrite removes it.
-  folder.files.sync()
-  database = Database().transact(steps) catch _ { fail log_damage(head, "breaks a constraint") }
-  Replayed { database, logged_steps: steps.size }
+  // This comes before the sync, to open the log before a rewrite removes it.
+  steps = decode_log(head, read_committed(folder, head))
+  Replayed { database: replay(folder, head, Database(), steps), logged_steps: steps.size }
 }
 
-fn read_log(folder: StoreFolder, head: Head) -> List<Step> fails StoreError | io.Error {
+// Takes in other runs' commits. It checks all of the log, but replays only what's new, unless the
+// log has been rewritten or restored.
+fn Store.catch_up(take self, latest: Head) -> Store fails StoreError | io.Error {
+  claim if succeeds { result.head == latest and result.bookmark is none }
+  claim if succeeds { io.Folder.sync(_, "") returned _ }
   claim if succeeds {
-    last read_committed(_, head) returned saved and layout.decode_steps(saved) == result
+    last read_committed(_, latest) returned saved
+      and if (old @head).is_start_of(saved) {
+        layout.decode_steps(saved[(old @head).log_size..]) is some(added) and every known: Records {
+          if known.are_in(old @database.tables) {
+            known.after(added).are_in(result.database.tables)
+          }
+        }
+      } else {
+        layout.decode_steps(saved) is some(all)
+          and no_records().after(all).are_in(result.database.tables)
+      }
   }
 
-  layout.decode_steps(read_committed(folder, head)) else fail log_damage(head, "can't be decoded")
+  saved = read_committed(@folder, latest)
+  Store { folder, head, database, logged_steps, .. } = if @head.is_start_of(saved) {
+    take self
+  } else {
+    Store { ..self, head: Head {}, database: Database(), logged_steps: 0 }
+  }
+
+  steps = decode_log(latest, saved[head.log_size..])
+  next = replay(folder, latest, database, steps)
+  Store {
+    folder,
+    head: latest,
+    database: next,
+    logged_steps: logged_steps + steps.size,
+    bookmark: none,
+  }
+}
+
+fn decode_log(head: Head, saved: [u8]) -> List<Step> fails StoreError {
+  layout.decode_steps(saved) else fail log_damage(head, "can't be decoded")
+}
+
+// Runs steps that were committed by the time of this head.
+fn replay(folder: StoreFolder, head: Head, take start: Database, steps: [Step]) -> Database
+    fails StoreError | io.Error {
+  // Whoever renamed this head may not have synced its name yet, or may have been killed first. A
+  // commit that has been shown to someone mustn't vanish in a power cut.
+  folder.files.sync()
+  start.transact(steps) catch _ { fail log_damage(head, "breaks a constraint") }
 }
 
 // Returns the committed part of the log, and fails unless that matches the head.
