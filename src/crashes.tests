@@ -1,7 +1,7 @@
 // Kills, power cuts, failing disks and concurrent runs, on the real main and a simulated machine.
 import tasks
 import server/scenarios {
-  check_all_or_nothing, check_concurrent, power_loss, read_file_bytes, run_command,
+  check_all_or_nothing, check_concurrent, power_loss, read_file_bytes, run_command, set_disk_fault,
 }
 import ./main
 
@@ -161,6 +161,22 @@ test "of three people who want one position, just one gets it" with scenarios {
 
     expect codes.sorted() == [0, 1, 1]
     expect run_command("check db").stdout == "ok at commit 2: 2 panels, 4 circuits, 3 outlets\n"
+  })
+}
+
+test "runs on a long log take turns, however long they have to wait" with scenarios {
+  with_house(() => {
+    label = "x".repeat(300_000)
+    expect run_command("run db", input: "label outlet sink {label}\ncommit").exit_code == 0
+
+    // The shorter delay is within a run's pauses, and the longer one outlasts them.
+    set_disk_fault(:slow(each(1ms, 100ms)))
+    codes = tasks.map_index(3, i => {
+      run_command("run db", input: "add outlet new{i} oven\ncommit\ncommit").exit_code
+    })
+
+    expect codes == [0, 0, 0]
+    expect run_command("check db").stdout == "ok at commit 8: 2 panels, 3 circuits, 6 outlets\n"
   })
 }
 

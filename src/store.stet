@@ -16,6 +16,7 @@ import crc
 import file_details
 import file_trees
 import io
+import tasks
 import ./database { Database }
 import ./layout { Head }
 import ./meaning { Records, no_records }
@@ -149,7 +150,7 @@ pub fn Store.commit(take self, steps: [Step]) -> Store {
       and identical(result.database, next)
   }
 
-  _lock = lock(@folder)
+  _lock = lock(@folder, @head.log_size)
   @folder.fail_if_replaced()
   latest = read_head(@folder)
   Store { folder, head, database, logged_steps, bookmark } = if latest == @head {
@@ -221,8 +222,24 @@ spec fn is_real_name(found: Str, name: Str) -> Bool {
   any StoreFolder.real_name(_, given) returned real { given == name and real == found }
 }
 
-fn lock(folder: StoreFolder) -> io.Lock fails io.Error {
+// Each time the lock changes hands, its new holder checks all of the log. So the longer the log,
+// the less often a run asks for a lock that's taken, and busy runs make many commits in each turn.
+// The pause is a few times as long as that check.
+const log_bytes_per_ms_of_pause = 250_000
+const max_pauses = 20
+
+fn lock(folder: StoreFolder, log_size: Size = 0) -> io.Lock fails io.Error {
   claim if succeeds { io.Folder.lock(shared: false) returned _ }
+
+  pause = Duration.from_ms(log_size / log_bytes_per_ms_of_pause)
+  if pause > 0s {
+    for _ in 0..max_pauses {
+      return folder.files.lock(wait: 0s) catch io.Error { reason: :busy, .. } {
+        _ = tasks.sleep(pause)
+        continue
+      }
+    }
+  }
 
   folder.files.lock()
 }
