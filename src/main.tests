@@ -218,6 +218,14 @@ test "a name that would print as blank is refused" with scenarios {
   })
 }
 
+test "an id that would print as blank is refused" with scenarios {
+  with_house(() => {
+    expect run_script("add circuit \u{200b} main 5 Den\ncommit\n")
+      == failure(2, "line 1: an id can't be blank")
+    expect run_command("check db").stdout == house_totals
+  })
+}
+
 const quoted_circuits = """
   Position  Circuit  Outlet  Label
          1  kid              Kid's
