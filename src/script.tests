@@ -201,6 +201,33 @@ test "ids and labels aren't tidied" {
     == :add_outlet(word, Outlet { circuit: word, label: word })
 }
 
+// Expects each kind of record to be added with just this id, or else refused if it's blank.
+fn expect_new_id(id: Str, is_blank: Bool) {
+  for (kind, rest) in [("panel", "A"), ("circuit", "p 1"), ("outlet", "c Lamp")] {
+    line = "add {kind} {shlex.quote(id)} {rest}"
+    if is_blank {
+      expect parse(line) fails :blank_id
+    } else {
+      expect step_of(line)?.target().id == id
+    }
+  }
+}
+
+test "a new id is saved as typed if any of it shows, and is refused if none does" (
+  marks: List<Mark>,
+) {
+  id = marks.map(mark => mark.text).join("")
+  expect_new_id(id, not marks.any(mark => mark is :letter | :capital | :accent))
+}
+
+test "a character is blank in a new id only if it's a space or is dropped from names" {
+  for code in 0..0x10000 {
+    c = Char.of(u32(code)) else continue
+    if c.is_unsafe_to_print() { continue }
+    expect_new_id("{c}", invisibles.contains("{c}") or unicode.category(c).label == "Zs")
+  }
+}
+
 table Key   | text: Str {
   letter    | "a"
   accented  | "é"
