@@ -318,6 +318,38 @@ test "a name that was saved untidied is tidied when it's renamed" with scenarios
   })
 }
 
+// The files that were written for a panel, its circuit and its outlet, each with the id U+200B.
+const invisible_ids_head = "843604441e463265de0001183e1f4830f670e37875e054cf6f37987b1c99"
+
+const invisible_ids_log = """
+  c211e543e2808b4150c2505a43e2808b82e4376ae182bb8045dd43e2808b820000676202a1021a1ed6d7e00140c2b05e
+  43e2808b8279bc6ae143e2808b40
+  """
+
+test "a saved record whose id is invisible can be referred to, changed and deleted" with scenarios {
+  scenarios.run(main, autostart: false, () => {
+    write_file("db/head", from_hex(invisible_ids_head))
+    write_file("db/log.0", from_hex(invisible_ids_log))
+    changes = """
+      add circuit c ? 2
+      add outlet o ?
+      rename panel ? House
+      size panel ? 4
+      move circuit ? ? 3
+      move outlet ? ?
+      label circuit ? Den
+      label outlet ? Lamp
+      """.replace("?", "\u{200b}")
+    padding = "move outlet o c\n".repeat(each(0, 60))
+    expect run_script("{changes}\n{padding}commit").exit_code == 0
+    expect run_command("check db").stdout == "ok at commit 2: 1 panel, 2 circuits, 2 outlets\n"
+
+    deletes = "delete outlet ?\ndelete circuit ?\ndelete panel ?\ncommit".replace("?", "\u{200b}")
+    expect run_script(deletes).exit_code == 0
+    expect run_command("check db").stdout == "ok at commit 3: 0 panels, 0 circuits, 0 outlets\n"
+  })
+}
+
 test "mistakes in a command line" with scenarios {
   with_house(() => {
     expect run_command("init db") == failure(3, "a new store needs an empty folder")

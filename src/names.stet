@@ -10,6 +10,9 @@ pub fn tidy(typed: Str) -> Text {
   unicode.words(visible).join(" ")
 }
 
+// Nothing would be left of this if it were tidied.
+pub fn is_blank(typed: Str) -> Bool { typed.chars.all(c => c.is_space() or is_invisible(c)) }
+
 // The soft hyphen, and the zero-width spaces and joiners.
 fn is_invisible(c: Char) -> Bool {
   c is '\u{ad}' | '\u{200b}'..='\u{200d}' | '\u{2060}' | '\u{feff}'

@@ -88,7 +88,7 @@ fn is_clear_note(note: Str) -> Bool {
 
 fn parse_step(words: [Text]) -> Step fails SyntaxError {
   match words {
-    ["add", "panel", id, name] => :add_panel(parse_id(id), parse_name(name))
+    ["add", "panel", id, name] => :add_panel(parse_new_id(id), parse_name(name))
     ["add", "circuit", id, panel, poles] => add_circuit(id, panel, poles, "")
     ["add", "circuit", id, panel, poles, label] => add_circuit(id, panel, poles, label)
     ["add", "outlet", id, circuit] => add_outlet(id, circuit, "")
@@ -106,13 +106,19 @@ fn parse_step(words: [Text]) -> Step fails SyntaxError {
 }
 
 fn add_circuit(id: Str, panel: Str, poles: Str, label: Str) -> Step fails SyntaxError {
-  :add_circuit(parse_id(id), Circuit { slot: parse_slot(panel, poles), label })
+  :add_circuit(parse_new_id(id), Circuit { slot: parse_slot(panel, poles), label })
 }
 
 fn add_outlet(id: Str, circuit: Str, label: Str) -> Step fails SyntaxError {
-  :add_outlet(parse_id(id), Outlet { circuit: parse_id(circuit), label })
+  :add_outlet(parse_new_id(id), Outlet { circuit: parse_id(circuit), label })
 }
 
+fn parse_new_id(word: Str) -> Id fails SyntaxError {
+  if names.is_blank(word) { fail SyntaxError.blank_id }
+  word
+}
+
+// This accepts an invisible id, since a saved record may have one.
 fn parse_id(word: Str) -> Id fails SyntaxError {
   if unicode.trim(word).is_empty() { fail SyntaxError.blank_id }
   word
