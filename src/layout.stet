@@ -39,7 +39,7 @@ pub spec fn Head.has_log_of(self, other: Head) -> Bool {
 }
 
 // The log begins with bytes that match this head.
-pub fn Head.is_start_of(self, log: [u8]) -> Bool {
+pub spec fn Head.is_start_of(self, log: [u8]) -> Bool {
   @log_size <= log.size and crc.crc64(0, log[..@log_size]) == @log_checksum
 }
 

@@ -317,7 +317,9 @@ fn Store.catch_up(take self, latest: Head) -> Store fails StoreError | io.Error 
   }
 
   saved = read_committed(@folder, latest)
-  Store { folder, head, database, logged_steps, .. } = if @head.is_start_of(saved) {
+  has_only_grown = saved.slice(0, @head.log_size) is some(start)
+    and Head {}.extended(start).log_checksum == @head.log_checksum
+  Store { folder, head, database, logged_steps, .. } = if has_only_grown {
     take self
   } else {
     Store { ..self, head: Head {}, database: Database(), logged_steps: 0 }
