@@ -1,7 +1,9 @@
 # Notes
 
 ## Open questions about the spec
-None.
+- Does anyone read a store whose folder they may enter but not list (mode 711)? To keep to one
+  folder, every command now opens it, which takes permission to list it. `show` and `check` didn't
+  need that before. I took rule 10 to be about a store's files, and not its folder's permissions.
 
 ## Rules that must always hold
 1. No two panels have the same name, and no two circuits ever take the same half of a space in one
@@ -50,4 +52,5 @@ None.
 - A circuit that's beyond its panel's size is still named for any clash that it has there.
 - If one panel's name is another's id, `show` prints the one with that name.
 - When `show` tidies its word, a tab or a line break there counts as a space.
+- A store's head or log may be a symbolic link to a file in its folder, but not to one outside it.
 - A commit removes any file in the store that's named `log.N` and isn't the log in use.
