@@ -118,3 +118,32 @@ test "whenever its path is switched, init leaves the store that's now there alon
     expect outcome.exit_code == run_command("check a").exit_code
   })
 }
+
+// Leaves a link in the place of a store's head, which moves to this other name in its folder.
+fn link_head(folder: Path, target: Str) {
+  on_machine(() => {
+    io.rename("{folder}/head", "{folder}/{target}")
+    file_details.make_symlink_below(io.Folder.open_to_edit(folder), "head", target)
+  })
+}
+
+test "whenever its path is switched, a run doesn't follow the other store's link" with scenarios {
+  // The second operation opens the store, so this is always a run on a.
+  (switch, operation) = (each(Switch.all), each(3..=last_operation))
+  with_two_stores(switch, () => {
+    link_head("current", "head-of-a")
+    link_head("b", "head-of-b")
+    outcome = run_across(switch, operation, "run current", "delete circuit c\ncommit")
+    expect run_command("check current").stdout == one_circuit
+    expect on_machine(() => io.list_names("a")) == ["head", "head-of-a", "log.0"]
+    if outcome.exit_code == 0 {
+      expect run_command("check a").stdout == "ok at commit 2: 1 panel, 0 circuits, 0 outlets\n"
+    } else {
+      // If the switch comes while the link is being followed, the link seems to leave its folder.
+      expect outcome == CommandResult { exit_code: 3, stderr: replaced }
+        or outcome
+          == CommandResult { exit_code: 3, stderr: "panels: \"current\": access is denied\n" }
+      expect run_command("check a").stdout == one_circuit
+    }
+  })
+}

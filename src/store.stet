@@ -212,9 +212,14 @@ fn StoreFolder.fail_if_replaced(self) fails StoreError | io.Error {
 
 // An open folder follows no link, but a store's file may be a link to another file in its folder.
 fn StoreFolder.real_name(self, name: Str) -> Text fails StoreError | io.Error {
+  // A link is read by way of the folder's path, which may have led to another store's link by then.
+  claim if succeeds {
+    after file_details.resolve_inside_text returned _ { StoreFolder.fail_if_replaced returned _ }
+  }
+
   if @files.stat(name)?.kind is not some(:link) { return name }
   target = file_details.resolve_inside_text(@path, name, :follow)
-  @fail_if_replaced()  // That went by the path, and so may have read another store's link.
+  @fail_if_replaced()
   target
 }
 

@@ -274,6 +274,20 @@ test "a store's file may be a link to another file in its folder, but not to one
   expect panel_ids(open("db")) == ["a", "b"]
 }
 
+test "a link isn't followed once the folder's path leads to another store's link" {
+  create("db")
+  io.rename("db/head", "db/ours")
+  file_details.make_symlink("ours", "db/head")
+  folder = open_folder("db")
+  expect folder.real_name("head") == "ours"
+
+  io.rename("db", "moved")
+  create("db")
+  io.rename("db/head", "db/theirs")
+  file_details.make_symlink("theirs", "db/head")
+  expect folder.real_name("head") fails :replaced
+}
+
 // Makes a snapshot as `cp -al` does.
 fn link_files(from: Path, to: Path) {
   io.make_folders(to)
