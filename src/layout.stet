@@ -34,11 +34,17 @@ pub fn Head.extended(self, added: [u8]) -> Head {
   Head { ..self, log_size: @log_size + added.size, log_checksum: crc.crc64(@log_checksum, added) }
 }
 
+// These bytes are the whole of the log that this head refers to, going by their checksum.
+pub fn Head.matches(self, log: [u8]) -> Bool {
+  log.size == @log_size and crc.crc64(0, log) == @log_checksum
+}
+
 pub spec fn Head.has_log_of(self, other: Head) -> Bool {
   self == Head { ..other, commits: @commits }
 }
 
-// The log begins with bytes that match this head.
+// The log begins with bytes that match this head. Claims use this to judge the code that calls
+// `matches`, so keep the two apart.
 pub spec fn Head.is_start_of(self, log: [u8]) -> Bool {
   @log_size <= log.size and crc.crc64(0, log[..@log_size]) == @log_checksum
 }

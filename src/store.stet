@@ -322,8 +322,7 @@ fn Store.catch_up(take self, latest: Head) -> Store fails StoreError | io.Error 
   }
 
   saved = read_committed(@folder, latest)
-  has_only_grown = saved.slice(0, @head.log_size) is some(start)
-    and Head {}.extended(start).log_checksum == @head.log_checksum
+  has_only_grown = saved.slice(0, @head.log_size) is some(start) and @head.matches(start)
   Store { folder, head, database, logged_steps, .. } = if has_only_grown {
     take self
   } else {
@@ -368,10 +367,7 @@ fn read_committed(folder: StoreFolder, head: Head) -> List<u8> fails StoreError 
   }
 
   saved = log.read_exact(0, head.log_size) else fail log_damage(head, "is cut short")
-  if Head {}.extended(saved).log_checksum != head.log_checksum {
-    fail log_damage(head, "has the wrong checksum")
-  }
-
+  if not head.matches(saved) { fail log_damage(head, "has the wrong checksum") }
   saved
 }
 
