@@ -4,7 +4,7 @@ import io
 import shlex
 import ./report
 import ./session { SessionError }
-import ./store { StoreError }
+import ./store { Snapshot, StoreError }
 
 // Keeps panel schedules: electrical panels, their circuits, and the outlets on those.
 type Command =
@@ -97,7 +97,7 @@ fn stat_of_file(script: Path?) -> io.Stat? fails io.Error {
 
 fn show(folder: Path, panel: Text?) {
   opened = store.open(folder)
-  database = opened.database
+  database = opened.snapshot.database
   word = panel else return print(report.schedules(database))
   id = report.find_panel(database, word) else fail CommandError.no_panel(word)
   print(report.schedule(database, id))
@@ -105,7 +105,8 @@ fn show(folder: Path, panel: Text?) {
 
 fn check(folder: Path) {
   opened = store.open(folder)
-  print("ok at commit {opened.head.commits}: {report.totals(opened.database)}\n")
+  Snapshot { head, database, .. } = opened.snapshot
+  print("ok at commit {head.commits}: {report.totals(database)}\n")
 }
 
 fn print(text: Str) {

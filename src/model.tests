@@ -384,9 +384,10 @@ test "two sessions that take turns leave files that agree with the model" (turns
     if faults.is_empty() { (committed, commits) = (rows, commits + 1) }
 
     reopened = store.open("db")
-    expect real_lines(reopened.database) == committed.map(row => row.line()).sorted()
-    expect real_lines(session.database) == real_lines(reopened.database)
-    expect session.head.commits == commits and reopened.head == session.head
+    expect real_lines(reopened.snapshot.database) == committed.map(row => row.line()).sorted()
+    expect real_lines(session.snapshot.database) == real_lines(reopened.snapshot.database)
+    expect session.snapshot.head.commits == commits
+      and reopened.snapshot.head == session.snapshot.head
   }
 }
 

@@ -57,14 +57,14 @@ fn commit(take current: Store, transaction: Transaction, line: Int) -> Store {
   claim before io.write_stdout(_) { Store.commit returned _ }
   claim before Store.commit(_, steps) { steps == transaction.steps }
   claim before io.write_stdout(text) {
-    any Store.commit returned next { text == "committed {next.head.commits}\n".bytes }
+    any Store.commit returned next { text == "committed {next.snapshot.head.commits}\n".bytes }
   }
 
   next = current.commit(transaction.steps) catch Refusal(refusal) {
     fail SessionError.refused(line, report.reasons(refusal, transaction.step_lines))
   }
 
-  number = next.head.commits
+  number = next.snapshot.head.commits
   io.write_stdout("committed {number}\n") catch e { fail SessionError.unacknowledged(number, e) }
   next
 }

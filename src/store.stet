@@ -32,17 +32,21 @@ pub type StoreError =
 // A store's folder, and the path that led to it when it was opened.
 type StoreFolder { files: io.Folder, path: Path }
 
-// The store as it was at one commit. It holds no lock, so other runs may have moved on.
-pub type Store {
-  folder: StoreFolder,
-  pub readonly head: Head,
-  pub readonly database: Database,
+// An open store. It holds no lock, so other runs may have moved on from its snapshot.
+pub type Store { folder: StoreFolder, pub readonly snapshot: Snapshot }
+
+// What a run knows of a store as it was at one commit.
+pub data Snapshot {
+  head: Head,
+  database: Database,
   logged_steps: Int,
-  bookmark: io.Bookmark?,  // How this run's last commit left the log.
+  bookmark: io.Bookmark?,  // How this run left the log, if it made this commit by adding to it.
 }
 
-// What a log's committed steps come to.
-data Replayed { database: Database, logged_steps: Int }
+// Every store begins like this.
+fn Snapshot.empty() -> Snapshot {
+  Snapshot { head: Head {}, database: Database(), logged_steps: 0, bookmark: none }
+}
 
 // Makes an empty store. Its folder has to be empty, since a store replaces and removes files there.
 pub fn create(path: Path) fails StoreError | io.Error {
@@ -60,22 +64,28 @@ pub fn create(path: Path) fails StoreError | io.Error {
 pub fn open(path: Path) -> Store fails StoreError | io.Error {
   // It writes nothing and locks nothing, so no number of readers can keep a commit waiting.
   claim never uses files except [files.read, io.Folder.open_to_edit, io.Folder.sync]
+
+  // It has the records that the steps in the head's log come to, and that head is durable.
   claim if succeeds {
-    read_head returned result.head and any load(_, head) returned loaded {
-      head == result.head and identical(loaded.database, result.database)
-    }
+    read_head returned result.snapshot.head and io.Folder.sync(_, "") returned _
+  }
+
+  claim if succeeds {
+    last read_committed(_, result.snapshot.head) returned saved
+      and layout.decode_steps(saved) is some(steps)
+      and no_records().after(steps).are_in(result.snapshot.database.tables)
   }
 
   folder = open_folder(path)
   loop {
     head = read_head(folder)
-    Replayed { database, logged_steps } = load(folder, head) catch StoreError(problem) {
+    snapshot = Snapshot.empty().catch_up(folder, head) catch StoreError(problem) {
       // If a commit has moved to a new log meanwhile, it has removed this one.
       if read_head(folder).generation == head.generation { fail problem }
       continue
     }
 
-    return Store { folder, head, database, logged_steps, bookmark: none }
+    return Store { folder, snapshot }
   }
 }
 
@@ -107,10 +117,10 @@ pub fn Store.commit(take self, steps: [Step]) -> Store {
   claim if succeeds {
     last read_head returned latest
       and last Database.transact(base, _) returned _
-      and if latest == old @head {
-        identical(base, old @database)
+      and if latest == old @snapshot.head {
+        identical(base, old @snapshot.database)
       } else {
-        any Store.catch_up(_, head) returned caught_up {
+        any Snapshot.catch_up(_, _, head) returned caught_up {
           head == latest and identical(base, caught_up.database)
         }
       }
@@ -119,12 +129,15 @@ pub fn Store.commit(take self, steps: [Step]) -> Store {
   // If the log still begins with the steps that it has replayed, it reads only those that follow.
   claim before layout.decode_steps(encoded) {
     last read_committed returned saved
-      and if (old @head).is_start_of(saved) { encoded == saved[(old @head).log_size..] }
+      and if (old @snapshot.head).is_start_of(saved) {
+        encoded == saved[(old @snapshot.head).log_size..]
+      }
   }
 
   // Whenever another run has committed, all of the log is checked before anything is judged.
   claim before Database.transact(_, _) {
-    last read_head returned latest and (latest == old @head or read_committed(_, latest) returned _)
+    last read_head returned latest
+      and (latest == old @snapshot.head or read_committed(_, latest) returned _)
   }
 
   // It adds just this transaction's steps, or else writes the records that those ended with.
@@ -145,18 +158,19 @@ pub fn Store.commit(take self, steps: [Step]) -> Store {
 
   claim before remove_unused_logs(_, kept) { save_head(_, kept) returned _ }
   claim if succeeds {
-    save_head(_, result.head) returned _
+    save_head(_, result.snapshot.head) returned _
       and last Database.transact(_, steps) returned next
-      and identical(result.database, next)
+      and identical(result.snapshot.database, next)
   }
 
-  _lock = lock(@folder, @head.log_size)
-  @folder.fail_if_replaced()
-  latest = read_head(@folder)
-  Store { folder, head, database, logged_steps, bookmark } = if latest == @head {
-    take self
+  Store { folder, snapshot } = take self
+  _lock = lock(folder, snapshot.head.log_size)
+  folder.fail_if_replaced()
+  latest = read_head(folder)
+  Snapshot { head, database, logged_steps, bookmark } = if latest == snapshot.head {
+    take snapshot
   } else {
-    @catch_up(latest)
+    snapshot.catch_up(folder, latest)
   }
 
   next = database.transact(steps)
@@ -177,7 +191,14 @@ pub fn Store.commit(take self, steps: [Step]) -> Store {
     Log.line("panels: an unused log wasn't removed: {e}")
   }
 
-  Store { folder, head: new_head, database: next, logged_steps: step_count, bookmark: new_bookmark }
+  committed = Snapshot {
+    head: new_head,
+    database: next,
+    logged_steps: step_count,
+    bookmark: new_bookmark,
+  }
+
+  Store { folder, snapshot: committed }
 }
 
 // This keeps a store of a few records from being rewritten at almost every commit.
@@ -287,24 +308,10 @@ fn save_head(folder: StoreFolder, head: Head) fails StoreError | io.Error {
   folder.files.save(target, head.encode()) catch e { fail StoreError.in_doubt(e) }
 }
 
-// Replays the log as one transaction, so that what's read meets the same checks as a commit.
-fn load(folder: StoreFolder, head: Head) -> Replayed fails StoreError | io.Error {
-  claim if succeeds {
-    last read_committed(_, head) returned saved
-      and layout.decode_steps(saved) is some(steps)
-      and no_records().after(steps).are_in(result.database.tables)
-  }
-
-  claim if succeeds { io.Folder.sync(_, "") returned _ }
-
-  // This comes before the sync, to open the log before a rewrite removes it.
-  steps = decode_log(head, read_committed(folder, head))
-  Replayed { database: replay(folder, head, Database(), steps), logged_steps: steps.size }
-}
-
-// Takes in other runs' commits. It checks all of the log, but replays only what's new, unless the
-// log has been rewritten or restored.
-fn Store.catch_up(take self, latest: Head) -> Store fails StoreError | io.Error {
+// Brings a snapshot up to the latest head, which for an empty one loads the whole store. It checks
+// all of the log, but replays only what's new, unless the log has been rewritten or restored.
+fn Snapshot.catch_up(take self, folder: StoreFolder, latest: Head) -> Snapshot
+    fails StoreError | io.Error {
   claim if succeeds { result.head == latest and result.bookmark is none }
   claim if succeeds { io.Folder.sync(_, "") returned _ }
   claim if succeeds {
@@ -321,36 +328,25 @@ fn Store.catch_up(take self, latest: Head) -> Store fails StoreError | io.Error 
       }
   }
 
-  saved = read_committed(@folder, latest)
+  // The log is read before the sync below, so that a rewrite has less time to remove it.
+  saved = read_committed(folder, latest)
   has_only_grown = saved.slice(0, @head.log_size) is some(start) and @head.matches(start)
-  Store { folder, head, database, logged_steps, .. } = if has_only_grown {
+  Snapshot { head, database, logged_steps, .. } = if has_only_grown {
     take self
   } else {
-    Store { ..self, head: Head {}, database: Database(), logged_steps: 0 }
+    Snapshot.empty()
   }
 
-  steps = decode_log(latest, saved[head.log_size..])
-  next = replay(folder, latest, database, steps)
-  Store {
-    folder,
-    head: latest,
-    database: next,
-    logged_steps: logged_steps + steps.size,
-    bookmark: none,
-  }
-}
+  steps =
+    layout.decode_steps(saved[head.log_size..]) else fail log_damage(latest, "can't be decoded")
 
-fn decode_log(head: Head, saved: [u8]) -> List<Step> fails StoreError {
-  layout.decode_steps(saved) else fail log_damage(head, "can't be decoded")
-}
-
-// Runs steps that were committed by the time of this head.
-fn replay(folder: StoreFolder, head: Head, take start: Database, steps: [Step]) -> Database
-    fails StoreError | io.Error {
   // Whoever renamed this head may not have synced its name yet, or may have been killed first. A
   // commit that has been shown to someone mustn't vanish in a power cut.
   folder.files.sync()
-  start.transact(steps) catch _ { fail log_damage(head, "breaks a constraint") }
+
+  // The steps run as one transaction, so that what's read meets the same checks as a commit.
+  next = database.transact(steps) catch _ { fail log_damage(latest, "breaks a constraint") }
+  Snapshot { head: latest, database: next, logged_steps: logged_steps + steps.size, bookmark: none }
 }
 
 // Returns the committed part of the log, and fails unless that matches the head.

@@ -8,7 +8,7 @@ with Fs, Disk, FileInfo, FileControl = FakeDisk.new()
 
 fn add_panel(id: Str) -> List<Step> { [:add_panel(id, id)] }
 
-fn panel_ids(store: Store) -> List<Text> { store.database.tables.panels.keys().sorted() }
+fn panel_ids(store: Store) -> List<Text> { store.snapshot.database.tables.panels.keys().sorted() }
 
 fn store_with_panel() -> Store {
   create("db")
@@ -17,7 +17,7 @@ fn store_with_panel() -> Store {
 
 test "commits are there when the store is opened again" {
   _ = store_with_panel().commit(add_panel("b"))
-  expect panel_ids(open("db")) == ["a", "b"] and open("db").head.commits == 2
+  expect panel_ids(open("db")) == ["a", "b"] and open("db").snapshot.head.commits == 2
 }
 
 test "a commit is judged against what other runs have committed" {
@@ -54,7 +54,7 @@ test "a change to any committed byte is reported, and so is a cut" {
 test "a log that has an orphan is refused, even with the right checksum" {
   store = store_with_panel()
   orphan = Step.add_outlet("o", Outlet { circuit: "c", label: "" })
-  save_head(store.folder, append(store.folder, store.head, [orphan], none).0)
+  save_head(store.folder, append(store.folder, store.snapshot.head, [orphan], none).0)
   expect open("db") fails :damaged("log.0 breaks a constraint")
 }
 
@@ -71,8 +71,9 @@ test "a log that's mostly history is rewritten, and only unused logs are removed
   for i in 0..100 { store = store.commit([:rename_panel("a", "name {i}")]) }
 
   expect io.list_names("db") == ["0", "head", "log.0.bak", "log.00", "log.2"]
-  expect open("db").head.commits == 101 and open("db").logged_steps == store.logged_steps
-  expect open("db").database.tables.panels["a"].name == "name 99"
+  expect open("db").snapshot.head.commits == 101
+    and open("db").snapshot.logged_steps == store.snapshot.logged_steps
+  expect open("db").snapshot.database.tables.panels["a"].name == "name 99"
 }
 
 test "deleting most of the records frees their space" {
@@ -92,18 +93,19 @@ test "a run that's behind a rewrite catches up" {
 
 test "a run that's behind an empty commit doesn't reuse its number" {
   first = store_with_panel()
-  expect open("db").commit([]).head.commits == 2
-  expect first.commit([]).head.commits == 3 and open("db").head.commits == 3
+  expect open("db").commit([]).snapshot.head.commits == 2
+  expect first.commit([]).snapshot.head.commits == 3 and open("db").snapshot.head.commits == 3
 }
 
 test "a run that's behind a rewrite catches up, even if the new log has the same size" {
   first = store_with_panel()
   second = open("db").commit(List.filled(40, Step.rename_panel("a", "z")))
-  expect second.head.generation == 1 and second.head.log_size == first.head.log_size
+  expect second.snapshot.head.generation == 1
+    and second.snapshot.head.log_size == first.snapshot.head.log_size
 
   _ = first.commit([:add_panel("b", "a")])
   store = open("db")
-  panels = store.database.tables.panels
+  panels = store.snapshot.database.tables.panels
   expect panels["a"].name == "z" and panels["b"].name == "a"
 }
 
@@ -149,15 +151,18 @@ test "a rewrite keeps sizes, and doesn't take them for history" {
   records = panels + panels.map(step => Step.size_panel(step.target().id, 42))
   store = open("db").commit(records + List.filled(300, Step.size_panel("p0", 42)))
   expect layout.decode_steps(io.read("db/log.1")) == records
-  expect store.logged_steps == records.size
+  expect store.snapshot.logged_steps == records.size
 
-  expect store.commit(List.filled(200, Step.size_panel("p0", 6))).head.generation == 1
+  expect store.commit(List.filled(200, Step.size_panel("p0", 6))).snapshot.head.generation == 1
 }
 
 test "a log that has a pole beyond its panel's size is refused, even with the right checksum" {
   store = store_with_panel().commit([:size_panel("a", 6)])
   circuit = Circuit { slot: Slot { panel: "a", position: whole_space(7) }, label: "" }
-  save_head(store.folder, append(store.folder, store.head, [:add_circuit("c", circuit)], none).0)
+  save_head(
+    store.folder,
+    append(store.folder, store.snapshot.head, [:add_circuit("c", circuit)], none).0,
+  )
   expect open("db") fails :damaged("log.0 breaks a constraint")
 }
 
@@ -189,7 +194,7 @@ fn either_commit() -> List<Step> { List.filled(each(1, 40), Step.rename_panel("a
 test "a log that's changed while the store is open is reported, and left alone" {
   store = store_to_damage()
   log = io.open_to_write("db/log.0")
-  at = each(0, store.head.log_size - 1)
+  at = each(0, store.snapshot.head.log_size - 1)
   _ = tasks.sleep(1s)
   log.write_at(at, [Fs.files["db/log.0"][at] ^ 1])
 
@@ -221,8 +226,8 @@ test "a change that the disk's times don't show is found in a short log, and bef
 
 test "after another run's commit, a change that the disk's times don't show is found anywhere" {
   store = store_to_damage()
-  latest = open("db").commit(each([], add_panel("c"))).head
-  at = each(0, store.head.log_size - 1, latest.log_size - 1)
+  latest = open("db").commit(each([], add_panel("c"))).snapshot.head
+  at = each(0, store.snapshot.head.log_size - 1, latest.log_size - 1)
   Fs.files["db/log.0"][at] ^= 1
 
   files = copy Fs.files
@@ -239,7 +244,7 @@ test "what another run has added is refused if it's unsound, even with the right
     (copy layout.encode_steps(add_panel("b"))[..3], "can't be decoded"),
   )
   Fs.files["db/log.0"].extend(added)
-  save_head(store.folder, store.head.extended(added))
+  save_head(store.folder, store.snapshot.head.extended(added))
   expect store.commit([]) fails :damaged(reason) and reason == "log.0 {problem}"
 }
 
@@ -255,7 +260,7 @@ test "a long log that nobody else has touched isn't read again at each commit" {
 
 test "a log that doesn't hold whole steps is refused, even with the right checksum" {
   store = store_with_panel()
-  Fs.files["db/log.0"].truncate(store.head.log_size - 1)
+  Fs.files["db/log.0"].truncate(store.snapshot.head.log_size - 1)
   save_head(store.folder, Head { commits: 1 }.extended(io.read("db/log.0")))
   expect open("db") fails :damaged("log.0 can't be decoded")
 }
