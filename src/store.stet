@@ -91,9 +91,8 @@ pub fn open(path: Path) -> Store fails StoreError | io.Error {
 
 // Runs a transaction on the latest commit, and returns once it's durable.
 pub fn Store.commit(take self, steps: [Step]) -> Store {
-  // Nothing is written for a transaction that's refused.
-  claim before append(_, _, _, _) { Database.transact(_, steps) returned _ }
-  claim before rewrite(_, _, _) { Database.transact(_, steps) returned _ }
+  spec known = old @snapshot
+
   claim never uses files except [
     files.read,
     lock,
@@ -104,46 +103,32 @@ pub fn Store.commit(take self, steps: [Step]) -> Store {
     remove_unused_logs,
   ]
 
-  // The head never refers to steps that aren't durable, and success means that it was saved.
-  claim before save_head(_, _) { append returned _ or rewrite returned _ }
-  claim if succeeds { save_head returned _ }
-  claim before remove_unused_logs(_, _) { save_head returned _ }
-
-  // It builds on the head that's in the file once it has the store to itself. What it remembers is
-  // used as it stands only if that's the very same head.
+  // It reads the head once it has the store to itself. If another run has committed, it checks all
+  // of the log before it judges anything, but decodes only what's new if the log has just grown.
   claim before read_head(_) { lock returned _ and StoreFolder.fail_if_replaced returned _ }
-  claim before append(_, head, _, _) { last read_head returned latest and head == latest }
-  claim before rewrite(_, head, _) { last read_head returned latest and head == latest }
-  claim if succeeds {
-    last read_head returned latest
-      and last Database.transact(base, _) returned _
-      and if latest == old @snapshot.head {
-        identical(base, old @snapshot.database)
-      } else {
-        any Snapshot.catch_up(_, _, head) returned caught_up {
-          head == latest and identical(base, caught_up.database)
-        }
-      }
-  }
-
-  // If the log still begins with the steps that it has replayed, it reads only those that follow.
-  claim before layout.decode_steps(encoded) {
-    last read_committed returned saved
-      and if (old @snapshot.head).is_start_of(saved) {
-        encoded == saved[(old @snapshot.head).log_size..]
-      }
-  }
-
-  // Whenever another run has committed, all of the log is checked before anything is judged.
   claim before Database.transact(_, _) {
     last read_head returned latest
-      and (latest == old @snapshot.head or read_committed(_, latest) returned _)
+      and (latest == known.head or read_committed(_, latest) returned _)
   }
 
-  // It adds just this transaction's steps, or else writes the records that those ended with.
-  claim before append(_, _, added, _) { added == steps }
-  claim before rewrite(_, _, records) {
-    last Database.transact(_, steps) returned next
+  claim before layout.decode_steps(encoded) {
+    last read_committed returned saved
+      and if known.head.is_start_of(saved) { encoded == saved[known.head.log_size..] }
+  }
+
+  // Once the transaction is accepted, it adds just those steps to the latest head's log, or else
+  // writes the records that they ended with.
+  claim before append(_, head, added, _) {
+    last read_head returned latest
+      and head == latest
+      and Database.transact(_, steps) returned _
+      and added == steps
+  }
+
+  claim before rewrite(_, head, records) {
+    last read_head returned latest
+      and head == latest
+      and last Database.transact(_, steps) returned next
       and no_records().allow_all(records)
       and no_records().after(records).are_in(next.tables)
   }
@@ -157,9 +142,12 @@ pub fn Store.commit(take self, steps: [Step]) -> Store {
   }
 
   claim before remove_unused_logs(_, kept) { save_head(_, kept) returned _ }
+
+  // Success means that the head was saved, and that the steps were run on the latest records.
   claim if succeeds {
     save_head(_, result.snapshot.head) returned _
-      and last Database.transact(_, steps) returned next
+      and last Database.transact(base, steps) returned next
+      and is_latest_database(base, known)
       and identical(result.snapshot.database, next)
   }
 
@@ -199,6 +187,18 @@ pub fn Store.commit(take self, steps: [Step]) -> Store {
   }
 
   Store { folder, snapshot: committed }
+}
+
+// What a run already knew is used as it stands only if the head hasn't changed at all.
+spec fn is_latest_database(database: Database, known: Snapshot) -> Bool {
+  last read_head returned latest
+    and if latest == known.head {
+      identical(database, known.database)
+    } else {
+      any Snapshot.catch_up(_, _, head) returned caught_up {
+        head == latest and identical(database, caught_up.database)
+      }
+    }
 }
 
 // This keeps a store of a few records from being rewritten at almost every commit.
