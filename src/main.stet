@@ -4,7 +4,8 @@ import io
 import shlex
 import ./report
 import ./session { SessionError }
-import ./store { Snapshot, StoreError }
+import ./store { Snapshot }
+import ./store_error { StoreError }
 
 // Keeps panel schedules: electrical panels, their circuits, and the outlets on those.
 type Command =

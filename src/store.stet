@@ -9,28 +9,17 @@
 //
 // Commits take turns under a lock. A reader needs none, since the bytes that a head refers to stay
 // as they are until their whole log is removed.
-//
-// The folder is opened once, and every file is reached through that. So whatever becomes of its
-// path, no other folder is read or changed.
 import crc
 import file_details
 import file_trees
 import io
-import tasks
 import ./database { Database }
 import ./layout { Head }
 import ./meaning { Records, no_records }
 import ./steps { Step }
-
-pub type StoreError =
-  | no_store
-  | not_empty
-  | replaced
-  | damaged(reason: Text)
-  | in_doubt(io.Error)  // The new head may or may not have been saved.
-
-// A store's folder, and the path that led to it when it was opened.
-type StoreFolder { files: io.Folder, path: Path }
+import ./store_error { StoreError }
+import ./store_folder { StoreFolder, is_real_name, open_folder }
+import ./store_lock { lock }
 
 // An open store. It holds no lock, so other runs may have moved on from its snapshot.
 pub type Store { folder: StoreFolder, pub readonly snapshot: Snapshot }
@@ -214,60 +203,6 @@ fn is_mostly_history(logged_steps: Int, records: Int) -> Bool {
 fn is_log_shared(folder: StoreFolder, head: Head) -> Bool fails StoreError | io.Error {
   name = folder.real_name(log_name(head.generation))
   file_details.metadata_in(folder.files, name) is some(log) and log.links > 1
-}
-
-fn open_folder(path: Path) -> StoreFolder fails StoreError | io.Error {
-  files = io.Folder.open_to_edit(path) catch io.Error { reason: :missing, .. } {
-    fail StoreError.no_store
-  }
-
-  StoreFolder { files, path }
-}
-
-// The folder is held open, so no other can be given its identity.
-fn StoreFolder.fail_if_replaced(self) fails StoreError | io.Error {
-  opened = file_details.metadata_of(@files)
-  found = file_details.metadata(@path, follow: true) else fail StoreError.replaced
-  if not found.is_same_file(opened) { fail StoreError.replaced }
-}
-
-// An open folder follows no link, but a store's file may be a link to another file in its folder.
-fn StoreFolder.real_name(self, name: Str) -> Text fails StoreError | io.Error {
-  // A link is read by way of the folder's path, which may have led to another store's link by then.
-  claim if succeeds {
-    after file_details.resolve_inside_text returned _ { StoreFolder.fail_if_replaced returned _ }
-  }
-
-  if @files.stat(name)?.kind is not some(:link) { return name }
-  target = file_details.resolve_inside_text(@path, name, :follow)
-  @fail_if_replaced()
-  target
-}
-
-spec fn is_real_name(found: Str, name: Str) -> Bool {
-  any StoreFolder.real_name(_, given) returned real { given == name and real == found }
-}
-
-// Each time the lock changes hands, its new holder checks all of the log. So the longer the log,
-// the less often a run asks for a lock that's taken, and busy runs make many commits in each turn.
-// The pause is a few times as long as that check.
-const log_bytes_per_ms_of_pause = 250_000
-const max_pauses = 20
-
-fn lock(folder: StoreFolder, log_size: Size = 0) -> io.Lock fails io.Error {
-  claim if succeeds { io.Folder.lock(shared: false) returned _ }
-
-  pause = Duration.from_ms(log_size / log_bytes_per_ms_of_pause)
-  if pause > 0s {
-    for _ in 0..max_pauses {
-      return folder.files.lock(wait: 0s) catch io.Error { reason: :busy, .. } {
-        _ = tasks.sleep(pause)
-        continue
-      }
-    }
-  }
-
-  folder.files.lock()
 }
 
 const head_name = "head"
