@@ -4,7 +4,8 @@ import io
 import shlex
 import ./report
 import ./session { SessionError }
-import ./store { Snapshot }
+import ./snapshot { Snapshot }
+import ./store
 import ./store_error { StoreError }
 
 // Keeps panel schedules: electrical panels, their circuits, and the outlets on those.
