@@ -3,6 +3,7 @@ import tasks
 import server/scenarios {
   check_all_or_nothing, check_concurrent, power_loss, read_file_bytes, run_command, set_disk_fault,
 }
+import ./helpers { padding_lines }
 import ./main
 
 const house = """
@@ -35,8 +36,8 @@ fn with_house(scene: fn()) {
   })
 }
 
-// Steps that change nothing, but are enough to make their commit rewrite the log.
-fn padding() -> Text { "rename panel barn Barn\n".repeat(60) }
+// These steps change nothing, but they make their commit rewrite the log.
+const padding: Text = padding_lines("rename panel barn Barn")
 
 fn check_change(script: Str) {
   check_all_or_nothing("run db", input: script, reads: ["show db"])
@@ -51,7 +52,7 @@ test "whatever fails, a commit that rewrites the log is made whole or not at all
   with_house(
     () => check_all_or_nothing(
       "run db",
-      input: padding() + Change.delete_panel.script,
+      input: padding + Change.delete_panel.script,
       reads: ["show db"],
       ignored_files: ["db/log.0"],
     )
@@ -71,12 +72,9 @@ test "whatever fails, a panel and its breakers shrink together or not at all" wi
     if each(false, true) {
       check_change(smaller)
     } else {
-      check_all_or_nothing(
-        "run db",
-        input: padding() + smaller,
-        reads: ["show db"],
-        ignored_files: ["db/log.0"],
-      )
+      check_all_or_nothing("run db", input: padding + smaller, reads: ["show db"], ignored_files: [
+        "db/log.0",
+      ])
     }
   })
 }
@@ -114,7 +112,7 @@ const totals: List<Text> = [
 test "whatever fails, every acknowledged commit is kept, and so is the next one" with scenarios {
   with_house(() => {
     // With padding, the second commit rewrites the log.
-    script = three_commits.replace("delete", each("", padding()) + "delete")
+    script = three_commits.replace("delete", each("", padding) + "delete")
     outcome = simulate(() => run_command("run db", input: script))
     acknowledged = outcome.stdout.lines().size
     if each(false, true) { power_loss() }
@@ -145,7 +143,7 @@ test "two transactions at once act as if one ran after the other" (first: Change
 }
 
 test "a schedule is from before a delete or after it" with scenarios {
-  script = each("", padding()) + Change.delete_panel.script
+  script = each("", padding) + Change.delete_panel.script
   with_house(() => if each(false, true) {
     check_concurrent("show db", "run db", reads: ["show db"], second_input: script)
   } else {

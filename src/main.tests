@@ -3,6 +3,7 @@ import codec
 import server/scenarios {
   CommandResult, becomes_true, read_file_bytes, run_command, start_command, write_file,
 }
+import ./helpers { padding_lines }
 
 const house = """
   # The outlets come first, and the panel last.
@@ -303,7 +304,7 @@ test "a store whose names look alike keeps them, even when its log is rewritten"
     expect run_script("add circuit oven b 1\ncommit").stdout == "committed 2\n"
     expect shown([]) == look_alikes
 
-    expect run_script("label circuit oven Oven\n".repeat(60) + "commit").stdout == "committed 3\n"
+    expect run_script(padding_lines("label circuit oven Oven") + "commit").stdout == "committed 3\n"
     expect read_file_bytes("db/log.0") is none and shown([]) == look_alikes
     expect shown(["main  HOUSE"]) == ["Main  house (panel b)"]
     expect shown(["\u{200b}"]) == ["\u{200b} (panel d)"]
@@ -340,7 +341,7 @@ test "a saved record whose id is invisible can be referred to, changed and delet
       label circuit ? Den
       label outlet ? Lamp
       """.replace("?", "\u{200b}")
-    padding = "move outlet o c\n".repeat(each(0, 60))
+    padding = each("", padding_lines("move outlet o c"))
     expect run_script("{changes}\n{padding}commit").exit_code == 0
     expect run_command("check db").stdout == "ok at commit 2: 1 panel, 2 circuits, 2 outlets\n"
 
@@ -498,7 +499,7 @@ test "breakers are recorded as they sit in their panels" with scenarios {
       == failure(2, "line 1: a size is from 1 to 999 spaces, or none, not 1000")
     expect run_command("show db") == CommandResult { stdout: last_schedule }
 
-    expect run_script("rename panel barn Barn\n".repeat(80) + "commit").exit_code == 0
+    expect run_script(padding_lines("rename panel barn Barn") + "commit").exit_code == 0
     expect read_file_bytes("db/log.0") is none and run_command("show db").stdout == last_schedule
   })
 }
@@ -512,7 +513,7 @@ test "a store from the first version takes poles and sizes" with scenarios {
     expect run_script("size panel p 299\ncommit")
       == refusal(2, "circuit c at 300 is outside panel p, which has 299 spaces")
 
-    padding = "label circuit c Oven\n".repeat(each(0, 60))
+    padding = each("", padding_lines("label circuit c Oven"))
     expect run_script("{padding}size panel p 300\nadd circuit ev p 1/3\ncommit").exit_code == 0
     lines = run_command("show db").stdout.lines()
     expect lines[0] == "Café (panel p), 300 spaces, 297 free"

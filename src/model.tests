@@ -2,8 +2,8 @@
 // spec. It has one list of rows and no indexes, and it checks every pair of rows at each commit.
 import system { FakeDisk }
 import ./database { Database, Refusal }
+import ./helpers { padding, step_of, steps_of }
 import ./report
-import ./script
 import ./steps { Kind, Step }
 import ./store
 
@@ -324,11 +324,6 @@ fn first_actions() -> List<Action> {
   actions + [:commit]
 }
 
-fn step_of(line: Str) -> Step {
-  some(:step(step)) = script.parse(line) else panic("{line} isn't a step")
-  step
-}
-
 test "transactions agree with a plain list of rows" (actions: List<Action>) {
   var real = Database(), steps = List<Step>(), committed = List<Row>(), rows = List<Row>()
   for action in first_actions() + actions + [:commit] {
@@ -357,10 +352,6 @@ data Turn { is_other_session: Bool, actions: Actions, is_padded: Bool }
 type Actions = List<Action> where it.size <= 8
 type Turns = List<Turn> where it.size <= 12
 
-fn padding() -> List<Step> {
-  List.filled(40, [step_of("add panel x X"), step_of("delete panel x")]).flat_map(pair => copy pair)
-}
-
 test "two sessions that take turns leave files that agree with the model" (turns: Turns)
     with Fs, Disk, FileInfo, FileControl = FakeDisk.new() {
   store.create("db")
@@ -369,7 +360,8 @@ test "two sessions that take turns leave files that agree with the model" (turns
   for turn in [first_turn] + turns {
     if turn.is_other_session { swap(edit session, edit other) }
 
-    var rows = committed, steps = if turn.is_padded { padding() } else { [] }
+    var rows = committed
+    var steps = if turn.is_padded { padding(steps_of("add panel x X\ndelete panel x")) } else { [] }
     for action in turn.actions {
       if act(edit rows, action) is some(line) { steps.push(step_of(line)) }
     }

@@ -3,6 +3,7 @@ import file_details
 import io
 import sim
 import server/scenarios { CommandResult, becomes_true, main_host, run_command, start_command }
+import ./helpers { padding_lines }
 import ./main
 
 // How the path "current" is made to lead to store b. The first store is then at "a".
@@ -90,7 +91,7 @@ fn run_across(switch: Switch, operation: Int, command: Str, input: Str) -> Comma
 
 test "whenever its path is switched, a run changes just one store" with scenarios {
   (switch, operation) = (each(Switch.all), each(1..=last_operation))
-  padding = "label circuit c ''\n".repeat(each(0, 40))  // This makes the commit rewrite the log.
+  padding = each("", padding_lines("label circuit c ''"))
   with_two_stores(switch, () => {
     before = files_in("b")
     outcome = run_across(switch, operation, "run current", "{padding}delete circuit c\ncommit")

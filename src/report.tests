@@ -1,9 +1,4 @@
-import ./script
-import ./steps { Step }
-
-fn steps_of(text: Str) -> List<Step> {
-  text.lines().filter_map(line => if script.parse(line) is some(:step(step)) { step } else { none })
-}
+import ./helpers { steps_of }
 
 const house_script = """
   add panel main "Main house"

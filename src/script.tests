@@ -1,6 +1,4 @@
-fn step_of(line: Str) -> Step? fails SyntaxError {
-  if parse(line) is some(:step(step)) { step } else { none }
-}
+import ./helpers { step_of }
 
 const slot = Slot { panel: "p", position: position.whole_space(12) }
 
@@ -139,7 +137,7 @@ test "lines that bare carriage returns divide are refused, or else mean what the
 
 // The name that `add panel` and `rename panel` save when they're given this one.
 fn saved_name(typed: Str) -> Text fails SyntaxError {
-  some(:add_panel(_, name)) = step_of("add panel p {shlex.quote(typed)}") else panic("no panel")
+  :add_panel(_, name) = step_of("add panel p {shlex.quote(typed)}") else panic("no panel")
   expect step_of("rename panel p {shlex.quote(typed)}") == :rename_panel("p", name)
   name
 }
@@ -208,7 +206,7 @@ fn expect_new_id(id: Str, is_blank: Bool) {
     if is_blank {
       expect parse(line) fails :blank_id
     } else {
-      expect step_of(line)?.target().id == id
+      expect step_of(line).target().id == id
     }
   }
 }

@@ -180,7 +180,7 @@ spec fn is_latest_database(database: Database, known: Snapshot) -> Bool {
 }
 
 // This keeps a store of a few records from being rewritten at almost every commit.
-const spare_steps = 32
+pub const spare_steps = 32
 
 // A rewrite at least halves the log, so its cost is spread over the steps that led to it.
 fn is_mostly_history(logged_steps: Int, records: Int) -> Bool {

@@ -1,12 +1,15 @@
 import file_details
 import system { FakeDisk }
 import tasks
+import ./helpers { most_padded_records, padding, steps_to_rewrite }
 import ./position { whole_space }
 import ./tables { Circuit, Outlet, Slot }
 
 with Fs, Disk, FileInfo, FileControl = FakeDisk.new()
 
 fn add_panel(id: Str) -> List<Step> { [:add_panel(id, id)] }
+
+fn rename_a() -> List<Step> { [:rename_panel("a", "z")] }
 
 fn panel_ids(store: Store) -> List<Text> { store.snapshot.database.tables.panels.keys().sorted() }
 
@@ -76,6 +79,13 @@ test "a log that's mostly history is rewritten, and only unused logs are removed
   expect open("db").snapshot.database.tables.panels["a"].name == "name 99"
 }
 
+test "the padding that other tests use makes a commit rewrite the log" {
+  create("db")
+  panels = List.filled_by(most_padded_records, i => Step.add_panel("p{i}", "p{i}"))
+  store = open("db").commit(panels).commit(padding([:rename_panel("p0", "p0")]))
+  expect store.snapshot.head.generation == 1
+}
+
 test "deleting most of the records frees their space" {
   many = List.filled_by(100, i => Step.add_panel("p{i}", "p{i}"))
   store = store_with_panel().commit(many)
@@ -86,7 +96,7 @@ test "deleting most of the records frees their space" {
 
 test "a run that's behind a rewrite catches up" {
   first = store_with_panel()
-  _ = open("db").commit(add_panel("b") + List.filled(40, Step.rename_panel("a", "z")))
+  _ = open("db").commit(add_panel("b") + padding(rename_a()))
   expect io.exists("db/log.1")
   expect panel_ids(first.commit(add_panel("c"))) == ["a", "b", "c"]
 }
@@ -99,7 +109,7 @@ test "a run that's behind an empty commit doesn't reuse its number" {
 
 test "a run that's behind a rewrite catches up, even if the new log has the same size" {
   first = store_with_panel()
-  second = open("db").commit(List.filled(40, Step.rename_panel("a", "z")))
+  second = open("db").commit(padding(rename_a()))
   expect second.snapshot.head.generation == 1
     and second.snapshot.head.log_size == first.snapshot.head.log_size
 
@@ -141,7 +151,7 @@ test "a rewrite keeps each name and label as it was typed" {
     }),
     :add_outlet("O", Outlet { circuit: "C", label: " Range " }),
   ]
-  _ = open("db").commit(records + List.filled(40, Step.move_outlet("O", "C")))
+  _ = open("db").commit(records + padding([:move_outlet("O", "C")]))
   expect layout.decode_steps(io.read("db/log.1")) == records
 }
 
@@ -149,7 +159,8 @@ test "a rewrite keeps sizes, and doesn't take them for history" {
   create("db")
   panels = List.filled_by(100, i => Step.add_panel("p{i}", "p{i}"))
   records = panels + panels.map(step => Step.size_panel(step.target().id, 42))
-  store = open("db").commit(records + List.filled(300, Step.size_panel("p0", 42)))
+  history = List.filled(steps_to_rewrite(records.size), Step.size_panel("p0", 42))
+  store = open("db").commit(records + history)
   expect layout.decode_steps(io.read("db/log.1")) == records
   expect store.snapshot.logged_steps == records.size
 
@@ -168,7 +179,7 @@ test "a log that has a pole beyond its panel's size is refused, even with the ri
 
 test "a store can be rewritten at its first commit, and down to nothing" {
   create("db")
-  churn = List.filled(40, Step.rename_panel("a", "z"))
+  churn = padding(rename_a())
   _ = open("db").commit(add_panel("a") + churn + [:delete(:panel, "a")])
   expect io.list_names("db") == ["head", "log.1"]
   expect panel_ids(open("db").commit(add_panel("b"))) == ["b"]
@@ -189,7 +200,7 @@ fn store_to_damage() -> Store {
 }
 
 // A commit that adds to the log, or else one that rewrites it.
-fn either_commit() -> List<Step> { List.filled(each(1, 40), Step.rename_panel("a", "z")) }
+fn either_commit() -> List<Step> { each(rename_a(), padding(rename_a())) }
 
 test "a log that's changed while the store is open is reported, and left alone" {
   store = store_to_damage()
@@ -218,10 +229,10 @@ test "a log that's replaced by a good copy while the store is open is still adde
 }
 
 test "a change that the disk's times don't show is found in a short log, and before a rewrite" {
-  (name, step_count) = each(("b", 1), ("b".repeat(100_000), 40))
+  (name, steps) = each(("b", rename_a()), ("b".repeat(100_000), padding(rename_a())))
   store = store_with_panel().commit([:add_panel("b", name)])
   Fs.files["db/log.0"][0] ^= 1
-  expect store.commit(List.filled(step_count, Step.rename_panel("a", "z"))) fails :damaged(_)
+  expect store.commit(steps) fails :damaged(_)
 }
 
 test "after another run's commit, a change that the disk's times don't show is found anywhere" {
@@ -334,8 +345,8 @@ test "however stores are copied, a commit changes just the one that it's made to
     match event {
       :commit(to, is_padded) => {
         id = "p{index.zero_pad(2)}"
-        padding = List.filled(if is_padded { 60 } else { 0 }, Step.rename_panel(id, id))
-        sessions.insert(to, sessions.remove(to).commit(add_panel(id) + padding))
+        steps = add_panel(id) + if is_padded { padding([:rename_panel(id, id)]) } else { [] }
+        sessions.insert(to, sessions.remove(to).commit(steps))
         expected[to].push(id)
       }
       :replace(from, to, is_linked, keeps_folder) => if from != to {
