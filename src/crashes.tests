@@ -4,9 +4,10 @@ import server/scenarios {
   check_all_or_nothing, check_concurrent, power_loss, read_file_bytes, run_command, set_disk_fault,
 }
 import ./helpers { padding_lines }
-import ./main
+import ./machine { run_script, with_empty_store, with_machine, with_store }
 
-const house = """
+// Both panels have circuits and outlets, so a delete that takes too much would show.
+const farm = """
   add panel main House
   add panel barn Barn
   add circuit kitchen main 1
@@ -28,14 +29,6 @@ table Change   | script: Str {
   size_barn    | "size panel barn 3\ncommit"
 }
 
-fn with_house(scene: fn()) {
-  scenarios.run(main.main, autostart: false, () => {
-    expect run_command("init db").exit_code == 0
-    expect run_command("run db", input: house).exit_code == 0
-    scene()
-  })
-}
-
 // These steps change nothing, but they make their commit rewrite the log.
 const padding: Text = padding_lines("rename panel barn Barn")
 
@@ -44,29 +37,30 @@ fn check_change(script: Str) {
 }
 
 test "whatever fails, a panel is deleted whole or not at all" with scenarios {
-  with_house(() => check_change(Change.delete_panel.script))
+  with_store(farm, () => check_change(Change.delete_panel.script))
 }
 
 test "whatever fails, a commit that rewrites the log is made whole or not at all" with scenarios {
   // The old log may outlast a crash. A test below checks that the next commit removes it.
-  with_house(
+  with_store(
+    farm,
     () => check_all_or_nothing(
       "run db",
       input: padding + Change.delete_panel.script,
       reads: ["show db"],
       ignored_files: ["db/log.0"],
-    )
+    ),
   )
 }
 
 test "whatever fails, a swap is made whole or not at all" with scenarios {
-  with_house(() => check_change(Change.swap.script))
+  with_store(farm, () => check_change(Change.swap.script))
 }
 
 test "whatever fails, a panel and its breakers shrink together or not at all" with scenarios {
-  with_house(() => {
+  with_store(farm, () => {
     larger = "size panel main 8\nmove circuit oven main 4B/6A/8A\ncommit"
-    expect run_command("run db", input: larger).exit_code == 0
+    expect run_script(larger).exit_code == 0
 
     smaller = "size panel main 4\nmove circuit oven main 2/4\ncommit"
     if each(false, true) {
@@ -80,16 +74,11 @@ test "whatever fails, a panel and its breakers shrink together or not at all" wi
 }
 
 test "whatever fails, a store is made whole or not at all" with scenarios {
-  scenarios.run(main.main, autostart: false, () => check_all_or_nothing("init db", reads: [
-    "check db",
-  ]))
+  with_machine(() => check_all_or_nothing("init db", reads: ["check db"]))
 }
 
 test "whatever fails, the first commit is made whole or not at all" with scenarios {
-  scenarios.run(main.main, autostart: false, () => {
-    expect run_command("init db").exit_code == 0
-    check_change(house)
-  })
+  with_empty_store(() => check_change(farm))
 }
 
 const three_commits = """
@@ -110,10 +99,10 @@ const totals: List<Text> = [
 ]
 
 test "whatever fails, every acknowledged commit is kept, and so is the next one" with scenarios {
-  with_house(() => {
+  with_store(farm, () => {
     // With padding, the second commit rewrites the log.
     script = three_commits.replace("delete", each("", padding) + "delete")
-    outcome = simulate(() => run_command("run db", input: script))
+    outcome = simulate(() => run_script(script))
     acknowledged = outcome.stdout.lines().size
     if each(false, true) { power_loss() }
 
@@ -121,7 +110,7 @@ test "whatever fails, every acknowledged commit is kept, and so is the next one"
     kept = totals.find(run_command("check db").stdout) else panic("the store isn't at any commit")
     expect kept == acknowledged or (kept == acknowledged + 1 and outcome.exit_code > 3)
 
-    expect run_command("run db", input: Change.add_lathe.script).stdout == "committed {kept + 2}\n"
+    expect run_script(Change.add_lathe.script).stdout == "committed {kept + 2}\n"
     shown = run_command("show db")
     power_loss()
     expect shown.stdout.contains("lathe") and run_command("show db") == shown
@@ -131,20 +120,21 @@ test "whatever fails, every acknowledged commit is kept, and so is the next one"
 
 test "two transactions at once act as if one ran after the other" (first: Change, second: Change)
     with scenarios {
-  with_house(
+  with_store(
+    farm,
     () => check_concurrent(
       "run db",
       "run db",
       reads: ["show db"],
       first_input: first.script,
       second_input: second.script,
-    )
+    ),
   )
 }
 
 test "a schedule is from before a delete or after it" with scenarios {
   script = each("", padding) + Change.delete_panel.script
-  with_house(() => if each(false, true) {
+  with_store(farm, () => if each(false, true) {
     check_concurrent("show db", "run db", reads: ["show db"], second_input: script)
   } else {
     check_concurrent("run db", "show db", reads: ["show db"], first_input: script)
@@ -152,9 +142,9 @@ test "a schedule is from before a delete or after it" with scenarios {
 }
 
 test "of three people who want one position, just one gets it" with scenarios {
-  with_house(() => {
+  with_store(farm, () => {
     codes = simulate(only: [], () => tasks.map_index(3, i => {
-      run_command("run db", input: "add circuit new{i} barn 2\ncommit").exit_code
+      run_script("add circuit new{i} barn 2\ncommit").exit_code
     }))
 
     expect codes.sorted() == [0, 1, 1]
@@ -163,14 +153,14 @@ test "of three people who want one position, just one gets it" with scenarios {
 }
 
 test "runs on a long log take turns, however long they have to wait" with scenarios {
-  with_house(() => {
+  with_store(farm, () => {
     label = "x".repeat(300_000)
-    expect run_command("run db", input: "label outlet sink {label}\ncommit").exit_code == 0
+    expect run_script("label outlet sink {label}\ncommit").exit_code == 0
 
     // The shorter delay is within a run's pauses, and the longer one outlasts them.
     set_disk_fault(:slow(each(1ms, 100ms)))
     codes = tasks.map_index(3, i => {
-      run_command("run db", input: "add outlet new{i} oven\ncommit\ncommit").exit_code
+      run_script("add outlet new{i} oven\ncommit\ncommit").exit_code
     })
 
     expect codes == [0, 0, 0]
@@ -179,21 +169,20 @@ test "runs on a long log take turns, however long they have to wait" with scenar
 }
 
 test "of a smaller panel and a breaker that wouldn't fit it, just one is committed" with scenarios {
-  with_house(() => {
+  with_store(farm, () => {
     changes = [Change.add_welder, Change.size_barn]
-    codes = simulate(only: [], () => tasks.map_index(2, i => {
-      run_command("run db", input: changes[i].script).exit_code
-    }))
+    codes =
+      simulate(only: [], () => tasks.map_index(2, i => run_script(changes[i].script).exit_code))
 
     expect codes.sorted() == [0, 1]
   })
 }
 
 test "of three people who make one store, just one does, and no commit is lost" with scenarios {
-  scenarios.run(main.main, autostart: false, () => {
+  with_machine(() => {
     codes = simulate(only: [], () => tasks.map_index(3, i => {
       made = run_command("init db")
-      expect run_command("run db", input: "add panel p{i} name{i}\ncommit").exit_code == 0
+      expect run_script("add panel p{i} name{i}\ncommit").exit_code == 0
       made.exit_code
     }))
 

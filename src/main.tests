@@ -4,17 +4,9 @@ import server/scenarios {
   CommandResult, becomes_true, read_file_bytes, run_command, start_command, write_file,
 }
 import ./helpers { padding_lines }
-
-const house = """
-  # The outlets come first, and the panel last.
-  add outlet sink kitchen "By the sink"
-  add outlet range oven
-  add circuit kitchen main 1 Counters
-  add circuit oven main 2
-  add panel main House
-  add panel barn Barn
-  commit
-  """
+import ./machine {
+  failure, house_totals, refusal, run_script, with_empty_store, with_house, with_machine,
+}
 
 const house_schedule = """
   House (panel main)
@@ -25,22 +17,6 @@ const house_schedule = """
                      range
 
   """
-
-fn with_house(scene: fn()) {
-  scenarios.run(main, autostart: false, files: [("house", house)], () => {
-    expect run_command("init db") == CommandResult {}
-    expect run_command("run db house") == CommandResult { stdout: "committed 1\n" }
-    scene()
-  })
-}
-
-fn run_script(text: Str) -> CommandResult { run_command("run db", input: text) }
-
-fn failure(exit_code: Int, message: Str) -> CommandResult {
-  CommandResult { exit_code, stderr: "panels: {message}\n" }
-}
-
-const house_totals = "ok at commit 1: 2 panels, 2 circuits, 2 outlets\n"
 
 test "a committed schedule is printed" with scenarios {
   with_house(() => {
@@ -70,12 +46,11 @@ test "a refused transaction names its faults, changes no file and ends the run" 
   with_house(() => {
     files = (read_file_bytes("db/head"), read_file_bytes("db/log.0"))
     text = "move circuit oven main 1\nadd outlet lamp attic\ncommit\ndelete panel main\ncommit"
-    message = """
-      line 3: the transaction is refused, and changed nothing:
-        circuits kitchen, oven share position 1 in panel main
-        outlet lamp refers to circuit attic, which doesn't exist
-      """
-    expect run_script(text) == failure(1, message)
+    refused = refusal(3, [
+      "circuits kitchen, oven share position 1 in panel main",
+      "outlet lamp refers to circuit attic, which doesn't exist",
+    ])
+    expect run_script(text) == refused
     expect (read_file_bytes("db/head"), read_file_bytes("db/log.0")) == files
   })
 }
@@ -94,11 +69,8 @@ test "a step that's refused over its id is given by its line in the script" with
       delete outlet range
       commit
       """
-    message = """
-      line 10: the transaction is refused, and changed nothing:
-        outlet sink doesn't exist (line 8)
-      """
-    expect run_script(text) == CommandResult { ..failure(1, message), stdout: "committed 2\n" }
+    refused = refusal(10, ["outlet sink doesn't exist (line 8)"])
+    expect run_script(text) == CommandResult { ..refused, stdout: "committed 2\n" }
     expect run_command("check db").stdout == "ok at commit 2: 2 panels, 2 circuits, 1 outlet\n"
   })
 }
@@ -183,7 +155,7 @@ fn from_hex(lines: Str) -> List<u8> {
 }
 
 test "a store from the first version can be read and added to" with scenarios {
-  scenarios.run(main, autostart: false, () => {
+  with_machine(() => {
     write_file("db/head", from_hex(first_version_head))
     write_file("db/log.0", from_hex(first_version_log))
     expect run_command("show db").stdout == """
@@ -202,12 +174,9 @@ test "a name that only looks different from another panel's is refused" with sce
   with_house(() => {
     expect run_script("rename panel main 'Main house'\ncommit").exit_code == 0
     name = each("Main  house", "Main\u{a0}house", "Main house\u{200b}", "Main  hou\u{ad}se")
-    message = """
-      line 3: the transaction is refused, and changed nothing:
-        panels barn, main share the name 'Main house'
-      """
+    refused = refusal(3, ["panels barn, main share the name 'Main house'"])
     step = each("# Rename it.\nrename", "delete panel barn\nadd")
-    expect run_script("{step} panel barn '{name}'\ncommit") == failure(1, message)
+    expect run_script("{step} panel barn '{name}'\ncommit") == refused
   })
 }
 
@@ -238,8 +207,7 @@ const quoted_circuits = """
   """
 
 test "labels keep their quote marks, while names are tidied" with scenarios {
-  scenarios.run(main, autostart: false, () => {
-    expect run_command("init db") == CommandResult {}
+  with_empty_store(() => {
     text = """
       add panel main " Main \u{200b}\u{a0}house "
       add circuit kid main 1 Kid's
@@ -285,7 +253,7 @@ const look_alikes: List<Text> = [
 ]
 
 fn with_look_alikes(scene: fn()) {
-  scenarios.run(main, autostart: false, () => {
+  with_machine(() => {
     write_file("db/head", from_hex(look_alikes_head))
     write_file("db/log.0", from_hex(look_alikes_log))
     scene()
@@ -328,7 +296,7 @@ const invisible_ids_log = """
   """
 
 test "a saved record whose id is invisible can be referred to, changed and deleted" with scenarios {
-  scenarios.run(main, autostart: false, () => {
+  with_machine(() => {
     write_file("db/head", from_hex(invisible_ids_head))
     write_file("db/log.0", from_hex(invisible_ids_log))
     changes = """
@@ -354,7 +322,7 @@ test "a saved record whose id is invisible can be referred to, changed and delet
 test "mistakes in a command line" with scenarios {
   with_house(() => {
     expect run_command("init db") == failure(3, "a new store needs an empty folder")
-    expect run_command("run bd house") == failure(3, "there's no store there: it has no head file")
+    expect run_command("run bd job") == failure(3, "there's no store there: it has no head file")
     expect run_command("run db mouse") == failure(2, "\"mouse\": no such file or folder")
     expect run_command("show db shed") == failure(2, "no panel has the name or id shed")
     expect run_command("").exit_code == 2
@@ -377,7 +345,7 @@ test "a store can be named by any path to its folder" with scenarios {
     expect run_command("check db{ending}") == CommandResult { stdout: house_totals }
     expect run_command("show db{ending} house") == CommandResult { stdout: house_schedule }
     expect run_command("init new{ending}") == CommandResult {}
-    expect run_command("run new{ending} house") == CommandResult { stdout: "committed 1\n" }
+    expect run_command("run new{ending} job") == CommandResult { stdout: "committed 1\n" }
     expect run_command("check new").stdout == house_totals
   })
 }
@@ -476,21 +444,16 @@ const last_schedule = """
 
   """
 
-fn refusal(line: Int, reason: Str) -> CommandResult {
-  failure(1, "line {line}: the transaction is refused, and changed nothing:\n  {reason}")
-}
-
 test "breakers are recorded as they sit in their panels" with scenarios {
-  scenarios.run(main, autostart: false, () => {
-    expect run_command("init db") == CommandResult {}
-    on_range = refusal(14, "circuits ev, range share position 3 in panel main")
+  with_empty_store(() => {
+    on_range = refusal(14, ["circuits ev, range share position 3 in panel main"])
     expect run_script(mixed_breakers) == CommandResult { ..on_range, stdout: "committed 1\n" }
     expect run_command("show db") == CommandResult { stdout: mixed_schedule }
 
     expect run_script("size panel shop 10\ncommit")
-      == refusal(2, "circuit pump at 9B/11A is outside panel shop, which has 10 spaces")
+      == refusal(2, ["circuit pump at 9B/11A is outside panel shop, which has 10 spaces"])
 
-    on_bath = refusal(8, "circuits bath, hall share position 5A in panel main")
+    on_bath = refusal(8, ["circuits bath, hall share position 5A in panel main"])
     expect run_script(enlargement) == CommandResult { ..on_bath, stdout: "committed 2\n" }
     expect run_script(outbuildings) == CommandResult { stdout: "committed 3\ncommitted 4\n" }
     expect run_script("move circuit range main 1/4\ncommit")
@@ -505,13 +468,13 @@ test "breakers are recorded as they sit in their panels" with scenarios {
 }
 
 test "a store from the first version takes poles and sizes" with scenarios {
-  scenarios.run(main, autostart: false, () => {
+  with_machine(() => {
     write_file("db/head", from_hex(first_version_head))
     write_file("db/log.0", from_hex(first_version_log))
     expect run_script("add circuit ev p 298B/300B\ncommit")
-      == refusal(2, "circuits c, ev share position 300B in panel p")
+      == refusal(2, ["circuits c, ev share position 300B in panel p"])
     expect run_script("size panel p 299\ncommit")
-      == refusal(2, "circuit c at 300 is outside panel p, which has 299 spaces")
+      == refusal(2, ["circuit c at 300 is outside panel p, which has 299 spaces"])
 
     padding = each("", padding_lines("label circuit c Oven"))
     expect run_script("{padding}size panel p 300\nadd circuit ev p 1/3\ncommit").exit_code == 0
@@ -570,8 +533,7 @@ const retraced_schedule = """
 
 test "a note is never run, and affects no other line" with scenarios {
   ending = each("\n", "\r\n")
-  scenarios.run(main, autostart: false, () => {
-    expect run_command("init db") == CommandResult {}
+  with_empty_store(() => {
     expect run_script(traced_house.replace("\n", ending))
       == CommandResult { stdout: "committed 1\n" }
     expect run_command("show db") == CommandResult { stdout: traced_schedule }
@@ -581,7 +543,7 @@ test "a note is never run, and affects no other line" with scenarios {
       == failure(2, "the transaction from line 1 has no commit, so it changed nothing")
     expect run_script(
       "# The charger\nadd circuit ev main 4 Charger # looks free\ncommit # I hope\n"
-    ) == refusal(3, "circuits ev, oven share position 4 in panel main")
+    ) == refusal(3, ["circuits ev, oven share position 4 in panel main"])
     expect run_script("move circuit bed main # to 3\ncommit\n")
       == failure(2, "line 1: expected move circuit ID PANEL POSITION, or move outlet ID CIRCUIT")
     expect run_command("show db") == CommandResult { stdout: retraced_schedule }
@@ -645,8 +607,7 @@ const numbered_schedule = """
   """
 
 test "only add, rename and label need a space and some text after a note's #" with scenarios {
-  scenarios.run(main, autostart: false, files: [("job", numbered_rooms)], () => {
-    expect run_command("init db") == CommandResult {}
+  with_empty_store([("job", numbered_rooms)], () => {
     expect run_command("run db job") == CommandResult { ..unclear_note(9), stdout: "committed 1\n" }
     expect run_script("delete outlet lamp\nadd outlet fan bed #3\ncommit\n") == unclear_note(2)
 

@@ -1,17 +1,12 @@
 // A store's path comes to lead elsewhere during a run, on the real main and a simulated machine.
 import file_details
 import io
-import sim
-import server/scenarios { CommandResult, becomes_true, main_host, run_command, start_command }
+import server/scenarios { CommandResult, becomes_true, run_command, start_command }
 import ./helpers { padding_lines }
-import ./main
+import ./machine { last_operation, on_machine, run_interrupted, with_machine }
 
 // How the path "current" is made to lead to store b. The first store is then at "a".
 type Switch = link | renames
-
-fn on_machine<R>(f: fn() -> R fails io.Error) -> R {
-  main_host().run_function(() => f() catch e { panic("{e}") })
-}
 
 fn Switch.prepare(self) {
   on_machine(() => match self {
@@ -37,7 +32,7 @@ const one_circuit = "ok at commit 1: 1 panel, 1 circuit, 0 outlets\n"
 
 // The stores have the same files, so nothing but their folders tells them apart.
 fn with_two_stores(switch: Switch, scene: fn()) {
-  scenarios.run(main.main, autostart: false, () => {
+  with_machine(() => {
     for name in ["a", "b"] {
       expect run_command("init {name}") == CommandResult {}
       expect run_command("run {name}", input: "add panel p P\nadd circuit c p 1\ncommit")
@@ -72,29 +67,17 @@ fn files_in(folder: Path) -> List<(Text, List<u8>)> {
   on_machine(() => io.list_names(folder).map(name => (copy name, io.read("{folder}/{name}"))))
 }
 
-// No command below makes this many file operations.
-const last_operation = 200
-
-// Runs a command, and makes the switch just before one of its file operations, or else afterward.
-fn run_across(switch: Switch, operation: Int, command: Str, input: Str) -> CommandResult {
-  (outcome, switched) = sim.pause_at_file_operation(
-    operation,
-    1m,
-    () => run_command(command, input: input),
-    _ => switch.perform(),
-  )
-
-  if operation == last_operation { expect switched is none }
-  if switched is none { switch.perform() }
-  outcome
-}
-
 test "whenever its path is switched, a run changes just one store" with scenarios {
   (switch, operation) = (each(Switch.all), each(1..=last_operation))
   padding = each("", padding_lines("label circuit c ''"))
   with_two_stores(switch, () => {
     before = files_in("b")
-    outcome = run_across(switch, operation, "run current", "{padding}delete circuit c\ncommit")
+    outcome = run_interrupted(
+      "run current",
+      "{padding}delete circuit c\ncommit",
+      operation,
+      () => switch.perform(),
+    )
     (is_a_changed, is_b_changed) = (files_in("a") != before, files_in("current") != before)
     if not is_a_changed and not is_b_changed {
       expect outcome == CommandResult { exit_code: 3, stderr: replaced }
@@ -114,7 +97,7 @@ test "whenever its path is switched, init leaves the store that's now there alon
   with_two_stores(switch, () => {
     on_machine(() => for name in ["head", "log.0"] { io.remove("current/{name}") })
     before = files_in("b")
-    outcome = run_across(switch, operation, "init current", "")
+    outcome = run_interrupted("init current", "", operation, () => switch.perform())
     expect files_in("current") == before
     expect outcome.exit_code == run_command("check a").exit_code
   })
@@ -134,7 +117,8 @@ test "whenever its path is switched, a run doesn't follow the other store's link
   with_two_stores(switch, () => {
     link_head("current", "head-of-a")
     link_head("b", "head-of-b")
-    outcome = run_across(switch, operation, "run current", "delete circuit c\ncommit")
+    outcome =
+      run_interrupted("run current", "delete circuit c\ncommit", operation, () => switch.perform())
     expect run_command("check current").stdout == one_circuit
     expect on_machine(() => io.list_names("a")) == ["head", "head-of-a", "log.0"]
     if outcome.exit_code == 0 {

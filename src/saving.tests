@@ -1,9 +1,8 @@
 // A script is saved over while it runs, on the real main and a simulated machine.
 import io
-import sim
 import tasks
-import server/scenarios { main_host, run_command }
-import ./main
+import server/scenarios { run_command }
+import ./machine { last_operation, on_machine, run_interrupted, with_empty_store }
 
 // The comment makes it long enough that a script takes several reads.
 fn transaction(id: Str) -> Text {
@@ -26,34 +25,19 @@ fn other_version() -> Text {
 
 fn save_in_place(text: Str) {
   _ = tasks.sleep(1s)  // This is longer than a tick of the disk's clock.
-  main_host()
-    .run_function(
-      () => {
-        file = io.open_to_write("job")
-        file.write_at(0, text)
-        file.resize(text.size)
-      } catch e {
-        panic("{e}")
-      }
-    )
+  on_machine(() => {
+    file = io.open_to_write("job")
+    file.write_at(0, text)
+    file.resize(text.size)
+  })
 }
-
-// No run below makes this many file operations.
-const last_operation = 250
 
 test "whenever a script is saved over, only its first version is committed" with scenarios {
   // The first operation finds the script, so a save before that one is from before the run.
   (version, operation) = (other_version(), each(2..=last_operation))
-  scenarios.run(main.main, autostart: false, files: [("job", script(["a", "b", "c"]))], () => {
-    expect run_command("init db").exit_code == 0 and run_command("init plain").exit_code == 0
-    (outcome, saved) = sim.pause_at_file_operation(
-      operation,
-      1m,
-      () => run_command("run db job"),
-      _ => save_in_place(version),
-    )
-
-    if operation == last_operation { expect saved is none }
+  with_empty_store([("job", script(["a", "b", "c"]))], () => {
+    expect run_command("init plain").exit_code == 0
+    outcome = run_interrupted("run db job", "", operation, () => save_in_place(version))
     count = outcome.stdout.lines().size
     expect outcome.exit_code == if count == 3 { 0 } else { 2 }
     expect run_command("run plain", input: script(["a", "b", "c"][..count])).stdout
