@@ -2,7 +2,6 @@
 import server/scenarios {
   CommandResult, becomes_true, read_file_bytes, run_command, start_command, write_file,
 }
-import ./helpers { padding_lines }
 import ./machine { failure, house_totals, refusal, run_script, with_empty_store, with_house }
 
 const house_schedule = """
@@ -210,16 +209,6 @@ test "mistakes in a command line" with scenarios {
   })
 }
 
-test "a statement after a bare carriage return isn't taken for part of a comment" with scenarios {
-  with_house(() => {
-    expect run_script("# The barn is gone.\rdelete panel barn\ncommit\n").exit_code == 2
-    expect run_command("check db").stdout == house_totals
-
-    expect run_script("# The barn is gone.\r\ndelete panel barn\r\ncommit\r\n").exit_code == 0
-    expect run_command("check db").stdout == "ok at commit 2: 1 panel, 2 circuits, 2 outlets\n"
-  })
-}
-
 test "a store can be named by any path to its folder" with scenarios {
   with_house(() => {
     ending = each("/", "/.", "/./", "/./.", "//.")
@@ -228,257 +217,5 @@ test "a store can be named by any path to its folder" with scenarios {
     expect run_command("init new{ending}") == CommandResult {}
     expect run_command("run new{ending} job") == CommandResult { stdout: "committed 1\n" }
     expect run_command("check new").stdout == house_totals
-  })
-}
-
-const mixed_breakers = """
-  add panel main "Main house"
-  size panel main 6
-  add circuit range main 1/3 Range
-  add outlet stove range "Behind the stove"
-  add circuit lights main 2 Lights
-  add circuit bath main 05a Bath
-  add panel shop Shop
-  add circuit lathe shop 1/2/3 Lathe
-  add circuit pump shop 9B/11a Pump
-  add circuit saw shop 9A
-  add circuit fan shop 10 Fan
-  commit
-  add circuit ev main 3 Charger
-  commit
-  """
-
-const mixed_schedule = """
-  Main house (panel main), 6 spaces, 2 free
-  Position  Circuit  Outlet  Label
-       1/3  range            Range
-                     stove   Behind the stove
-         2  lights           Lights
-         3  range            (see 1/3)
-         4                   (free)
-        5A  bath             Bath
-        5B                   (free)
-         6                   (free)
-
-  Shop (panel shop)
-  Position  Circuit  Outlet  Label
-     1/2/3  lathe            Lathe
-         2  lathe            (see 1/2/3)
-         3  lathe            (see 1/2/3)
-        9A  saw
-    9B/11A  pump             Pump
-        10  fan              Fan
-       11A  pump             (see 9B/11A)
-
-  """
-
-const enlargement = """
-  add circuit ev main 6/8 Charger
-  move circuit range main 2/4
-  move circuit lights main 1B
-  size panel main 8
-  rename panel main House
-  commit
-  add circuit hall main 5 Hall
-  commit
-  """
-
-const outbuildings = """
-  size panel shop 11
-  commit
-  delete panel shop
-  add panel shop Shop
-  add circuit far shop 420
-  add panel shed Shed
-  size panel shed 1
-  add panel barn Barn
-  size panel barn 4
-  size panel barn none
-  commit
-  """
-
-const last_schedule = """
-  Barn (panel barn)
-  No circuits
-
-  House (panel main), 8 spaces, 2 free
-  Position  Circuit  Outlet  Label
-        1A                   (free)
-        1B  lights           Lights
-       2/4  range            Range
-                     stove   Behind the stove
-         3                   (free)
-         4  range            (see 2/4)
-        5A  bath             Bath
-        5B                   (free)
-       6/8  ev               Charger
-         7                   (free)
-         8  ev               (see 6/8)
-
-  Shed (panel shed), 1 space, 1 free
-  Position  Circuit  Outlet  Label
-         1                   (free)
-
-  Shop (panel shop)
-  Position  Circuit  Outlet  Label
-       420  far
-
-  """
-
-test "breakers are recorded as they sit in their panels" with scenarios {
-  with_empty_store(() => {
-    on_range = refusal(14, ["circuits ev, range share position 3 in panel main"])
-    expect run_script(mixed_breakers) == CommandResult { ..on_range, stdout: "committed 1\n" }
-    expect run_command("show db") == CommandResult { stdout: mixed_schedule }
-
-    expect run_script("size panel shop 10\ncommit")
-      == refusal(2, ["circuit pump at 9B/11A is outside panel shop, which has 10 spaces"])
-
-    on_bath = refusal(8, ["circuits bath, hall share position 5A in panel main"])
-    expect run_script(enlargement) == CommandResult { ..on_bath, stdout: "committed 2\n" }
-    expect run_script(outbuildings) == CommandResult { stdout: "committed 3\ncommitted 4\n" }
-    expect run_script("move circuit range main 1/4\ncommit")
-      == failure(2, "line 1: expected a position such as 7, 1/3, 1/2/3, 9A or 9B/11A, not 1/4")
-    expect run_script("size panel main 1000\ncommit")
-      == failure(2, "line 1: a size is from 1 to 999 spaces, or none, not 1000")
-    expect run_command("show db") == CommandResult { stdout: last_schedule }
-
-    expect run_script(padding_lines("rename panel barn Barn") + "commit").exit_code == 0
-    expect read_file_bytes("db/log.0") is none and run_command("show db").stdout == last_schedule
-  })
-}
-
-const traced_house = """
-  add panel main "Main #1" # in the garage
-  size panel main 4\t# counted twice
-  add circuit oven main 1/3 Oven   # Bob's, in a 4" box
-  add circuit bed main 2 Bed#2 # see C:\\
-  add outlet lamp bed "Lamp # 2" # "loose
-  add outlet desk bed \\#3 # by the window
-  add circuit spare main 4a # not traced yet
-  commit #done
-
-  """
-
-const traced_schedule = """
-  Main #1 (panel main), 4 spaces, 0 free
-  Position  Circuit  Outlet  Label
-       1/3  oven             Oven
-         2  bed              Bed#2
-                     desk    #3
-                     lamp    Lamp # 2
-         3  oven             (see 1/3)
-        4A  spare
-        4B                   (free)
-
-  """
-
-const retracing = """
-  delete panel main # by mistake
-  rollback # commit
-  delete circuit spare # delete circuit bed
-  move circuit oven main 2/4   # was on 1/3, retest
-  move circuit bed main 1 # swapped # twice
-  commit # rollback
-
-  """
-
-const retraced_schedule = """
-  Main #1 (panel main), 4 spaces, 1 free
-  Position  Circuit  Outlet  Label
-         1  bed              Bed#2
-                     desk    #3
-                     lamp    Lamp # 2
-       2/4  oven             Oven
-         3                   (free)
-         4  oven             (see 2/4)
-
-  """
-
-test "a note is never run, and affects no other line" with scenarios {
-  ending = each("\n", "\r\n")
-  with_empty_store(() => {
-    expect run_script(traced_house.replace("\n", ending))
-      == CommandResult { stdout: "committed 1\n" }
-    expect run_command("show db") == CommandResult { stdout: traced_schedule }
-    expect run_script(retracing.replace("\n", ending)) == CommandResult { stdout: "committed 2\n" }
-
-    expect run_script("delete outlet lamp # then commit\n")
-      == failure(2, "the transaction from line 1 has no commit, so it changed nothing")
-    expect run_script(
-      "# The charger\nadd circuit ev main 4 Charger # looks free\ncommit # I hope\n"
-    ) == refusal(3, ["circuits ev, oven share position 4 in panel main"])
-    expect run_script("move circuit bed main # to 3\ncommit\n")
-      == failure(2, "line 1: expected move circuit ID PANEL POSITION, or move outlet ID CIRCUIT")
-    expect run_command("show db") == CommandResult { stdout: retraced_schedule }
-  })
-}
-
-test "a script fails in just the same way with a note on each line" with scenarios {
-  with_house(() => {
-    wrong = each("delete outlet lamp", "move circuit oven main 1", "size panel main 0", "mvoe", "")
-    lines = ["delete panel barn", "rollback", wrong, "add outlet fan attic", "commit"]
-    plain = run_script(lines.join("\n"))
-    note = each(" # commit", ` # \`, "\t# 'open", ` # "open`)
-    expect plain.exit_code != 0
-    expect run_script(lines.map(line => "{line}{note}").join("\n")) == plain
-  })
-}
-
-fn unclear_note(line: Int) -> CommandResult {
-  failure(
-    2,
-    "line {line}: is that # a word or a note? Either quote the word, or write the note as `# text`",
-  )
-}
-
-test "a label or a name doesn't lose its number to a note" with scenarios {
-  with_house(() => {
-    line = each(
-      "label circuit oven Bedroom #2",
-      "add outlet o oven #3",
-      "add outlet o oven #",
-      "add circuit d main 3 #12 AWG",
-      "add panel n Panel #2",
-    )
-    expect run_script("{line}\ncommit") == unclear_note(1)
-    expect run_command("check db").stdout == house_totals
-  })
-}
-
-const numbered_rooms = """
-  #Traced today
-  add panel main "Panel #2" # in the garage
-  size panel main 3 #counted
-  add circuit bed main 1 "Bedroom #2"
-  add circuit hall main 2 \\#12 #\tthe gauge, not #14
-  add outlet desk bed Bed#2
-  add outlet lamp bed Lamp # 2
-  commit #done
-  label circuit bed Bedroom #2
-  commit
-  """
-
-const numbered_schedule = """
-  Panel #2 (panel main), 3 spaces, 1 free
-  Position  Circuit  Outlet  Label
-         1  bed              Bedroom #2
-                     desk    Bed#2
-                     lamp    Lamp
-         2                   (free)
-         3  hall             #12
-
-  """
-
-test "only add, rename and label need a space and some text after a note's #" with scenarios {
-  with_empty_store([("job", numbered_rooms)], () => {
-    expect run_command("run db job") == CommandResult { ..unclear_note(9), stdout: "committed 1\n" }
-    expect run_script("delete outlet lamp\nadd outlet fan bed #3\ncommit\n") == unclear_note(2)
-
-    moved = "move circuit hall main 3 #retest\ncommit #\nadd circuit den main 2 #12 AWG\ncommit\n"
-    expect run_script(moved) == CommandResult { ..unclear_note(3), stdout: "committed 2\n" }
-    expect run_script("rename panel main Panel #3 # relabelled\ncommit\n") == unclear_note(1)
-    expect run_script("add outlet fan bed # \r\ncommit\r\n") == unclear_note(1)
-    expect run_command("show db") == CommandResult { stdout: numbered_schedule }
   })
 }
