@@ -1,6 +1,6 @@
 // Damaged files, on the real main and a simulated machine.
 import server/scenarios { becomes_true, read_file_bytes, run_command, start_command, write_file }
-import ./machine { failure, run_script, with_house }
+import ./machine { failure, run_script, with_house, with_machine }
 
 test "a damaged store is reported and left alone" with scenarios {
   with_house(() => {
@@ -8,6 +8,12 @@ test "a damaged store is reported and left alone" with scenarios {
     damage = failure(3, "the store is damaged: log.0 is cut short")
     expect run_command("show db") == damage and run_script("commit") == damage
     expect read_file_bytes("db/log.0") == "short".bytes
+  })
+}
+
+test "a head that isn't one is reported as damage" with scenarios {
+  with_machine([("db/head", "This isn't a head.\n")], () => {
+    expect run_command("show db") == failure(3, "the store is damaged: head can't be decoded")
   })
 }
 

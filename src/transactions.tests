@@ -1,6 +1,7 @@
 // What a transaction changes and when it's refused, on the real main and a simulated machine.
 import server/scenarios { CommandResult, read_file_bytes, run_command }
-import ./machine { failure, house_totals, refusal, run_script, with_house }
+import ./helpers { padding_lines }
+import ./machine { failure, house_totals, refusal, run_script, with_empty_store, with_house }
 
 test "two circuits swap breakers, and two panels swap names" with scenarios {
   with_house(() => {
@@ -62,5 +63,59 @@ test "a transaction that's rolled back, malformed or unfinished changes nothing"
 
     expect run_script("delete panel main\nrollback\ndelete outlet sink\ncommit").exit_code == 0
     expect run_command("check db").stdout == "ok at commit 2: 2 panels, 2 circuits, 1 outlet\n"
+  })
+}
+
+// One panel's name is the other's id.
+const two_shops = """
+  add outlet sink kitchen "By the sink"
+  add outlet hood kitchen Hood
+  add circuit kitchen main 1 Counters
+  add circuit saw shop 2/4 Saw
+  add outlet bench saw Bench
+  add panel main Shop
+  add panel shop Workshop
+  commit
+  commit
+  delete outlet bench
+  add outlet fan attic
+  commit
+  """
+
+// The hood leaves the kitchen in time, but the sink and the kettle go with it.
+const rewiring = """
+  move outlet hood saw
+  add outlet kettle kitchen
+  delete circuit kitchen
+  add circuit kitchen main 3 Counters
+  commit
+  label outlet sink Sink
+  add outlet sink kitchen
+  commit
+  """
+
+const rewired_schedule = """
+  Shop (panel main)
+  Position  Circuit  Outlet  Label
+         3  kitchen          Counters
+
+  """
+
+test "a delete acts, and an id is judged, at its step and not at the commit" with scenarios {
+  with_empty_store(() => {
+    no_attic = refusal(12, ["outlet fan refers to circuit attic, which doesn't exist"])
+    expect run_script(two_shops)
+      == CommandResult { ..no_attic, stdout: "committed 1\ncommitted 2\n" }
+
+    no_sink = refusal(8, ["outlet sink doesn't exist (line 6)"])
+    expect run_script(rewiring) == CommandResult { ..no_sink, stdout: "committed 3\n" }
+    expect run_command("show db shop") == CommandResult { stdout: rewired_schedule }
+
+    padding = padding_lines("move circuit saw shop 6/8")
+    expect run_script("add outlet toaster kitchen\ncommit\n{padding}delete panel main\ncommit\n")
+      == CommandResult { stdout: "committed 4\ncommitted 5\n" }
+    expect run_command("init db") == failure(3, "a new store needs an empty folder")
+    expect run_command("check db")
+      == CommandResult { stdout: "ok at commit 5: 1 panel, 1 circuit, 2 outlets\n" }
   })
 }
