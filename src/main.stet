@@ -3,6 +3,7 @@ import cli
 import io
 import shlex
 import ./report
+import ./script_reader { ScriptError }
 import ./session { SessionError }
 import ./snapshot { Snapshot }
 import ./store
@@ -32,6 +33,7 @@ fn main() -> u8 {
   perform(command) catch e {
     (code, message) = match e {
       CommandError(error) => explain_command(error)
+      ScriptError(error) => explain_script(error)
       SessionError(error) => explain_session(error)
       StoreError(error) => explain_store(error)
       io.Error(error) => (exit_store_failed, "{error}")
@@ -66,35 +68,10 @@ fn perform(command: Command) {
 
   match command {
     :init(folder) => store.create(folder.path())
-    :run(folder, script) => session.run(folder.path(), open_script(script?.path()))
+    :run(folder, script) => session.run(folder.path(), script_reader.open(script?.path()))
     :show(folder, panel) => show(folder.path(), panel)
     :check(folder) => check(folder.path())
   }
-}
-
-// Reads standard input if there's no path. A pipe or a terminal is read as the run goes on, but a
-// file is read whole before it begins, so that saving the file can't change the run.
-fn open_script(script: Path?) -> io.Reader {
-  {
-    before = stat_of_file(script)
-    var input = io.reader_or_stdin(script)
-
-    // A Reader has no size for standard input that's partly read or open for writing.
-    size = input.size() else before?.size else return input
-    _ = input.fill(size + 1)  // This meets the end, so nothing that's added later is read.
-    if stat_of_file(script) != before { fail SessionError.changed }
-    input
-  } catch io.Error(e) {
-    fail SessionError.unreadable(e)
-  }
-}
-
-// Returns none unless the script is a regular file. Standard input may be one that we can't look
-// up.
-fn stat_of_file(script: Path?) -> io.Stat? fails io.Error {
-  path: Path = script else "/dev/stdin"
-  found = try (io.stat(path) catch io.Error { reason: :denied, .. } { none })
-  if found.kind == :file { found } else { none }
 }
 
 fn show(folder: Path, panel: Text?) {
@@ -122,7 +99,7 @@ fn explain_command(error: CommandError) -> (u8, Text) {
   }
 }
 
-fn explain_session(error: SessionError) -> (u8, Text) {
+fn explain_script(error: ScriptError) -> (u8, Text) {
   match error {
     :unreadable(e) => (exit_bad_input, "{e}")
     :changed =>
@@ -130,6 +107,11 @@ fn explain_session(error: SessionError) -> (u8, Text) {
     :bad_line(line, problem) => (exit_bad_input, "line {line}: {problem.message()}")
     :unfinished(line) =>
       (exit_bad_input, "the transaction from line {line} has no commit, so it changed nothing")
+  }
+}
+
+fn explain_session(error: SessionError) -> (u8, Text) {
+  match error {
     :refused(line, reasons) => {
       heading = "line {line}: the transaction is refused, and changed nothing:"
       (exit_refused, "{heading}\n  {reasons.join("\n  ")}")

@@ -3,53 +3,18 @@
 import io
 import ./database { Refusal }
 import ./report
-import ./script { SyntaxError }
-import ./steps { Step }
+import ./script_reader { ScriptReader, Transaction }
 import ./store { Store }
 
 pub type SessionError =
-  | unreadable(io.Error)
-  | changed
-  | bad_line(line: Int, SyntaxError)
-  | unfinished(first_line: Int)
   | refused(line: Int, reasons: List<Text>)
   | unacknowledged(commit: Int, io.Error)
 
-// Steps wait here for their commit, so the store is never locked while someone types.
-data Transaction { steps: List<Step> = [], step_lines: List<Int> = [] }
-
-type Script { input: io.Reader, line: Int = 0 }
-
-pub fn run(folder: Path, take input: io.Reader) {
-  var source = Script { input }, current = store.open(folder)
-  while source.next_transaction() is some(transaction) {
-    current = commit(current, transaction, source.line)
+pub fn run(folder: Path, take script: ScriptReader) {
+  var reader = script, current = store.open(folder)
+  while reader.next_transaction() is some(transaction) {
+    current = commit(current, transaction, reader.line)
   }
-}
-
-// Reads as far as the next commit. Returns none at the end of the script.
-fn Script.next_transaction(edit self) -> Transaction? fails SessionError {
-  var transaction = Transaction {}
-  while @next_line() is some(text) {
-    statement = script.parse(text) catch e { fail SessionError.bad_line(@line, e) }
-    match take statement else continue {
-      :step(step) => {
-        transaction.steps.push(step)
-        transaction.step_lines.push(@line)
-      }
-      :rollback => transaction = Transaction {}
-      :commit => return transaction
-    }
-  }
-
-  // The end of the input isn't a commit, since whatever was writing it may have died.
-  if transaction.step_lines.first() is some(line) { fail SessionError.unfinished(line) }
-  none
-}
-
-fn Script.next_line(edit self) -> List<u8>? fails SessionError {
-  @line += 1
-  @input.read_line() catch e { fail SessionError.unreadable(e) }
 }
 
 fn commit(take current: Store, transaction: Transaction, line: Int) -> Store {
