@@ -1,6 +1,6 @@
 // The language of transactions, which has one statement on each line.
 import shlex
-import unicode
+import ./blank
 import ./index { Id }
 import ./names
 import ./position
@@ -60,7 +60,7 @@ pub fn SyntaxError.message(self) -> Text {
 pub fn parse(line: [u8]) -> Statement? fails SyntaxError {
   text = line.utf8() else fail SyntaxError.not_utf8
   if text.trim().has('\r') { fail SyntaxError.carriage_return }
-  if text.is_blank() or text.trim_start().starts_with("#") { return none }
+  if blank.is_empty_line(text) or text.trim_start().starts_with("#") { return none }
 
   (words, note) = quoting.split(text) else fail SyntaxError.open_quote
   if words.any(word => word.chars.any(c => c.is_unsafe_to_print())) {
@@ -83,7 +83,7 @@ pub fn parse(line: [u8]) -> Statement? fails SyntaxError {
 
 // What follows the # is a space or a tab, and then some text.
 fn is_clear_note(note: Str) -> Bool {
-  note.get(0) is some(' ' | '\t') and not unicode.trim(note).is_empty()
+  note.get(0) is some(' ' | '\t') and not blank.is_only_spaces(note)
 }
 
 fn parse_step(words: [Text]) -> Step fails SyntaxError {
@@ -114,20 +114,18 @@ fn add_outlet(id: Str, circuit: Str, label: Str) -> Step fails SyntaxError {
 }
 
 fn parse_new_id(word: Str) -> Id fails SyntaxError {
-  if names.is_blank(word) { fail SyntaxError.blank_id }
+  if blank.shows_nothing(word) { fail SyntaxError.blank_id }
   word
 }
 
-// This accepts an invisible id, since a saved record may have one.
 fn parse_id(word: Str) -> Id fails SyntaxError {
-  if unicode.trim(word).is_empty() { fail SyntaxError.blank_id }
+  if blank.is_only_spaces(word) { fail SyntaxError.blank_id }
   word
 }
 
 fn parse_name(word: Str) -> Text fails SyntaxError {
-  name = names.tidy(word)
-  if name.is_empty() { fail SyntaxError.blank_name }
-  name
+  if blank.shows_nothing(word) { fail SyntaxError.blank_name }
+  names.tidy(word)
 }
 
 fn parse_size(word: Str) -> PanelSize? fails SyntaxError {

@@ -1,3 +1,4 @@
+import unicode
 import ./helpers { step_of }
 
 const slot = Slot { panel: "p", position: position.whole_space(12) }
@@ -20,6 +21,16 @@ test step_of {
 test "lines that aren't steps" {
   expect parse("commit") == :commit and parse("rollback") == :rollback
   expect parse(each("", " \t", "  # don't")) is none
+}
+
+test "what counts as blank depends on where it's typed" {
+  (text, is_space, is_skipped) =
+    each(("\u{a0}", true, true), ("\u{200b}", false, true), ("\u{ad}", false, false))
+  expect (outcome_of("delete outlet {text}") == :wrong(:blank_id)) == is_space
+  expect (outcome_of("label outlet o Lamp # {text}") == :wrong(:unclear_note)) == is_space
+  expect outcome_of(text) == if is_skipped { :read(none) } else { :wrong(:bad_form(text)) }
+  expect parse("add outlet {text} c") fails :blank_id
+  expect parse("add panel p {text}") fails :blank_name
 }
 
 test "a quote mark within a word is part of it" {
