@@ -1,4 +1,5 @@
-// Steps for tests to run.
+// Steps for tests to run, and a database to run them on.
+import ./database { Database }
 import ./script { SyntaxError }
 import ./steps { Step }
 import ./store { spare_steps }
@@ -11,6 +12,17 @@ pub fn step_of(line: Str) -> Step fails SyntaxError {
 pub fn steps_of(text: Str) -> List<Step> fails SyntaxError {
   text.lines().map(line => step_of(line))
 }
+
+const house_script = """
+  add panel main "Main house"
+  add panel outside barn
+  add circuit oven main 10
+  add circuit kitchen main 9 "Kitchen counters"
+  add outlet k2 kitchen
+  add outlet k1 kitchen "Left of the sink"
+  """
+
+pub fn house_database() -> Database { Database().transact(steps_of(house_script)) }
 
 // A commit rewrites the log once that has over twice the steps that its records and sizes need, and
 // `spare_steps` more. So a transaction of this many steps does, whatever the log had before.

@@ -2,7 +2,8 @@
 import cli
 import io
 import shlex
-import ./report
+import ./database { Database }
+import ./schedules
 import ./script_reader { ScriptError }
 import ./session { SessionError }
 import ./snapshot { Snapshot }
@@ -77,15 +78,22 @@ fn perform(command: Command) {
 fn show(folder: Path, panel: Text?) {
   opened = store.open(folder)
   database = opened.snapshot.database
-  word = panel else return print(report.schedules(database))
-  id = report.find_panel(database, word) else fail CommandError.no_panel(word)
-  print(report.schedule(database, id))
+  word = panel else return print(schedules.for_all_panels(database))
+  id = schedules.find_panel(database, word) else fail CommandError.no_panel(word)
+  print(schedules.for_panel(database, id))
 }
 
 fn check(folder: Path) {
   opened = store.open(folder)
   Snapshot { head, database, .. } = opened.snapshot
-  print("ok at commit {head.commits}: {report.totals(database)}\n")
+  print("ok at commit {head.commits}: {totals(database)}\n")
+}
+
+fn totals(database: Database) -> Text {
+  panels = database.tables.panels.size.with_noun("panel", "panels")
+  circuits = database.tables.circuits.size.with_noun("circuit", "circuits")
+  outlets = database.tables.outlets.size.with_noun("outlet", "outlets")
+  "{panels}, {circuits}, {outlets}"
 }
 
 fn print(text: Str) {

@@ -3,7 +3,8 @@
 import system { FakeDisk }
 import ./database { Database, Refusal }
 import ./helpers { padding, step_of, steps_of }
-import ./report
+import ./refusals
+import ./schedules
 import ./steps { Kind, Step }
 import ./store
 
@@ -245,7 +246,7 @@ fn model_free(circuits: [Row], spaces: Int) -> List<Text> {
   free
 }
 
-// Every schedule, apart from its spacing, which report.tests covers.
+// Every schedule, apart from its spacing, which schedules.tests covers.
 fn model_schedules(rows: [Row]) -> Text {
   var text = ""
   for panel in rows.filter(row => row.kind == :panel).sorted_by(row => row.key) {
@@ -333,7 +334,7 @@ test "transactions agree with a plain list of rows" (actions: List<Action>) {
     var faults = List<Text>()
     real = real.transact(steps) catch refusal {
       faults = real_faults(refusal)
-      expect report.reasons(refusal, []) == model_reasons(rows)
+      expect refusals.reasons(refusal, []) == model_reasons(rows)
       copy real
     }
 
@@ -341,7 +342,8 @@ test "transactions agree with a plain list of rows" (actions: List<Action>) {
 
     if faults.is_empty() { committed = rows } else { rows = committed }
     expect real_lines(real) == committed.map(row => row.line()).sorted()
-    expect without_spacing(report.schedules(real)) == without_spacing(model_schedules(committed))
+    expect without_spacing(schedules.for_all_panels(real))
+      == without_spacing(model_schedules(committed))
     expect real_lines(Database().transact(real.as_steps())) == real_lines(real)
     steps.clear()
   }
@@ -413,11 +415,11 @@ test "any three breakers in a panel are judged and printed as the model says" (
   }
 
   real = Database().transact(steps) catch refusal {
-    expect report.reasons(refusal, []) == model_reasons(rows)
+    expect refusals.reasons(refusal, []) == model_reasons(rows)
     expect real_faults(refusal) == model_faults(rows)
     return
   }
 
   expect model_faults(rows).is_empty()
-  expect without_spacing(report.schedules(real)) == without_spacing(model_schedules(rows))
+  expect without_spacing(schedules.for_all_panels(real)) == without_spacing(model_schedules(rows))
 }

@@ -2,7 +2,7 @@
 // may depend on it.
 import io
 import ./database { Refusal }
-import ./report
+import ./refusals
 import ./script_reader { ScriptReader, Transaction }
 import ./store { Store }
 
@@ -26,7 +26,7 @@ fn commit(take current: Store, transaction: Transaction, line: Int) -> Store {
   }
 
   next = current.commit(transaction.steps) catch Refusal(refusal) {
-    fail SessionError.refused(line, report.reasons(refusal, transaction.step_lines))
+    fail SessionError.refused(line, refusals.reasons(refusal, transaction.step_lines))
   }
 
   number = next.snapshot.head.commits

@@ -8,6 +8,8 @@ import ./position { Half, Pole, Position, Space }
 // How many spaces a panel has.
 pub type PanelSize = Int where 1 <= it <= 999
 
+pub fn size_text(size: PanelSize) -> Text { size.with_noun("space", "spaces") }
+
 // A place for a breaker: one position in one panel.
 pub data Slot { panel: Id, position: Position }
 

@@ -1,51 +1,11 @@
-import ./helpers { steps_of }
-
-const house_script = """
-  add panel main "Main house"
-  add panel outside barn
-  add circuit oven main 10
-  add circuit kitchen main 9 "Kitchen counters"
-  add outlet k2 kitchen
-  add outlet k1 kitchen "Left of the sink"
-  """
-
-fn house() -> Database { Database().transact(steps_of(house_script)) }
+import ./helpers { house_database, steps_of }
 
 // The steps are numbered from line 11.
 fn reasons_for(text: Str) -> List<Text> {
   steps = steps_of(text)
   lines = List.filled_by(steps.size, i => 11 + i)
-  _ = house().transact(steps) catch Refusal(refusal) { return reasons(refusal, lines) }
+  _ = house_database().transact(steps) catch Refusal(refusal) { return reasons(refusal, lines) }
   []
-}
-
-test "panels are in order of name, circuits of position, and outlets of id" {
-  expect schedules(house()) == """
-    barn (panel outside)
-    No circuits
-
-    Main house (panel main)
-    Position  Circuit  Outlet  Label
-           9  kitchen          Kitchen counters
-                       k1      Left of the sink
-                       k2
-          10  oven
-
-    """
-}
-
-test "a panel is found by its name before its id" {
-  expect find_panel(house(), each("main HOUSE", "main")) == "main"
-  expect find_panel(house(), "shed") is none
-  expect find_panel(house().transact(steps_of("rename panel outside main")), "main") == "outside"
-}
-
-test "a word that's no panel's name or id is tidied, and tried as a name" {
-  expect find_panel(house(), each("main   HOUSE\u{200b}", "Main\u{a0}house")) == "main"
-  expect find_panel(house(), each("outside\u{200b}", "Main\u{200b}house", "\u{200b}", "")) is none
-
-  with_untidy_id = house().transact(steps_of("add panel 'Main  house' Shed"))
-  expect find_panel(with_untidy_id, "Main  house") == "Main  house"
 }
 
 test "a refusal names each record at fault" {
@@ -119,31 +79,6 @@ test "a step that's refused over its id is given by its line" {
   expect reasons_for("delete panel main\ndelete outlet k1") == ["outlet k1 doesn't exist (line 12)"]
 }
 
-test "each later pole has a row that points back, and A comes before B" {
-  text = """
-    add circuit pump outside 9B/11a Pump
-    add outlet well pump
-    add circuit saw outside 9A
-    add circuit fan outside 10 Fan
-    add circuit lathe outside 1/2/3 Lathe
-    add circuit drill outside 11b
-    """
-  expect schedule(house().transact(steps_of(text)), "outside") == """
-    barn (panel outside)
-    Position  Circuit  Outlet  Label
-       1/2/3  lathe            Lathe
-           2  lathe            (see 1/2/3)
-           3  lathe            (see 1/2/3)
-          9A  saw
-      9B/11A  pump             Pump
-                       well
-          10  fan              Fan
-         11A  pump             (see 9B/11A)
-         11B  drill
-
-    """
-}
-
 // Puts circuits a, b, c and so on at these positions, and returns what they're said to share.
 fn shared_by(positions: Str) -> List<Text> {
   var text = ""
@@ -208,32 +143,4 @@ test "only the size that a panel ends with is judged" {
 test "a panel can't be sized ahead of being added" {
   expect reasons_for("size panel shed {each("6", "none")}\nadd panel shed Shed")
     == ["panel shed doesn't exist (line 11)"]
-}
-
-test "a panel with a size shows where there's room, even if it has no circuits" {
-  text = """
-    add panel shed Shed
-    size panel shed 1
-    size panel outside 4
-    add circuit pump outside 1B/3A
-    add circuit fan outside 3B
-    add circuit saw outside 4A
-    delete panel main
-    """
-  expect schedules(house().transact(steps_of(text))) == """
-    barn (panel outside), 4 spaces, 1 free
-    Position  Circuit  Outlet  Label
-          1A                   (free)
-       1B/3A  pump
-           2                   (free)
-          3A  pump             (see 1B/3A)
-          3B  fan
-          4A  saw
-          4B                   (free)
-
-    Shed (panel shed), 1 space, 1 free
-    Position  Circuit  Outlet  Label
-           1                   (free)
-
-    """
 }
