@@ -1,7 +1,7 @@
 // What it means for a record to be at fault. The claims about a commit are in these terms.
 import ./index { Id }
 import ./position { Half, Pole }
-import ./tables { Place, Tables }
+import ./tables { PanelSpace, Tables }
 
 pub spec fn share_name(tables: Tables, a: Id, b: Id) -> Bool {
   a != b
@@ -15,18 +15,20 @@ pub spec fn covers(pole: Pole, space: Int, half: Half) -> Bool {
   pole.space == space and (pole.half else half) == half
 }
 
-pub spec fn takes(tables: Tables, circuit: Id, place: Place, half: Half) -> Bool {
+pub spec fn takes(tables: Tables, circuit: Id, space: PanelSpace, half: Half) -> Bool {
   tables.circuits.has(circuit)
-    and tables.circuits[circuit].slot.panel == place.panel
-    and any pole in tables.circuits[circuit].slot.position.poles { covers(pole, place.space, half) }
+    and tables.circuits[circuit].slot.panel == space.panel
+    and any pole in tables.circuits[circuit].slot.position.poles {
+      covers(pole, space.number, half)
+    }
 }
 
-pub spec fn both_take(tables: Tables, a: Id, b: Id, place: Place, half: Half) -> Bool {
-  a != b and takes(tables, a, place, half) and takes(tables, b, place, half)
+pub spec fn both_take(tables: Tables, a: Id, b: Id, space: PanelSpace, half: Half) -> Bool {
+  a != b and takes(tables, a, space, half) and takes(tables, b, space, half)
 }
 
 pub spec fn share_half(tables: Tables, a: Id, b: Id) -> Bool {
-  any place: Place, half: Half { both_take(tables, a, b, place, half) }
+  any space: PanelSpace, half: Half { both_take(tables, a, b, space, half) }
 }
 
 pub spec fn lacks_panel(tables: Tables, circuit: Id) -> Bool {

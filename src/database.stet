@@ -7,7 +7,7 @@ import ./index { Id, has_several }
 import ./meaning { Records, no_records }
 import ./position { Half }
 import ./steps { Step, Target }
-import ./tables { Circuit, Outlet, Panel, PanelSize, Place, Tables }
+import ./tables { Circuit, Outlet, Panel, PanelSize, PanelSpace, Tables }
 
 pub type Database { pub readonly tables: Tables }
   claim is_sound(@tables)
@@ -182,7 +182,7 @@ type Draft {
   tables: Tables,
   written_names: Set<Text> = Set(),
   sized_panels: Set<Id> = Set(),
-  written_places: Set<Place> = Set(),
+  written_spaces: Set<PanelSpace> = Set(),
   written_circuits: Set<Id> = Set(),
   written_outlets: Set<Id> = Set(),
 }
@@ -190,8 +190,8 @@ type Draft {
   claim every a: Id, b: Id {
     if share_name(@tables, a, b) { @written_names.has(@tables.panels[a].name_key) }
   }
-  claim every a: Id, b: Id, place: Place, half: Half {
-    if both_take(@tables, a, b, place, half) { @written_places.has(place) }
+  claim every a: Id, b: Id, space: PanelSpace, half: Half {
+    if both_take(@tables, a, b, space, half) { @written_spaces.has(space) }
   }
   claim every id: Id {
     if lacks_panel(@tables, id) { @written_circuits.has(id) }
@@ -264,7 +264,7 @@ fn Draft.set_size(edit self, id: Id, size: PanelSize?) {
 }
 
 fn Draft.put_circuit(edit self, id: Id, take circuit: Circuit) {
-  circuit.slot.add_places_to(edit @written_places)
+  circuit.slot.add_spaces_to(edit @written_spaces)
   @written_circuits.add(id)
   @tables.put_circuit(id, circuit)
 }
@@ -323,17 +323,17 @@ fn Draft.clashing_circuits(self) -> Set<Id> {
   }
 
   var found = Set<Id>()
-  for place in @written_places {
+  for space in @written_spaces {
     invariant every a in found {
       any b: Id { share_half(@tables, a, b) }
     }
 
-    invariant every a: Id, b: Id, done: Place, half: Half {
+    invariant every a: Id, b: Id, done: PanelSpace, half: Half {
       if both_take(@tables, a, b, done, half) and not _rest.has(done) { found.has(a) }
     }
 
-    if not @tables.circuits_by_place.has_several(place) { continue }
-    (on_a, on_b) = (@tables.circuits_on(place, :a), @tables.circuits_on(place, :b))
+    if not @tables.circuits_by_space.has_several(space) { continue }
+    (on_a, on_b) = (@tables.circuits_on(space, :a), @tables.circuits_on(space, :b))
     if has_several(on_a) { found.add_all(on_a) }
     if has_several(on_b) { found.add_all(on_b) }
   }

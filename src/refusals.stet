@@ -5,7 +5,7 @@ import ./database { Faults, Refusal }
 import ./index { Id }
 import ./position { Half, Pole }
 import ./steps { Target }
-import ./tables { Place, Tables, size_text }
+import ./tables { PanelSpace, Tables, size_text }
 
 // Returns a line for each fault. `step_lines` has the line number of each of the steps.
 pub fn reasons(refusal: Refusal, step_lines: [Int]) -> List<Text> {
@@ -65,14 +65,14 @@ fn name_key_of(tables: Tables, id: Id) -> Text { tables.panels[id].name_key }
 // Circuits that share a space, or one half of it.
 data Clash { panel: Id, pole: Pole, ids: List<Id> }
 
-spec fn Clash.is_on(self, place: Place, half: Half) -> Bool {
-  @panel == place.panel and covers(@pole, place.space, half)
+spec fn Clash.is_on(self, space: PanelSpace, half: Half) -> Bool {
+  @panel == space.panel and covers(@pole, space.number, half)
 }
 
 // It names several circuits, which are all of those that take each half that it's on.
 spec fn Clash.is_true_of(self, tables: Tables) -> Bool {
-  @ids.size > 1 and every place: Place, half: Half, id: Id {
-    if @is_on(place, half) { @ids.has(id) == takes(tables, id, place, half) }
+  @ids.size > 1 and every space: PanelSpace, half: Half, id: Id {
+    if @is_on(space, half) { @ids.has(id) == takes(tables, id, space, half) }
   }
 }
 
@@ -82,78 +82,78 @@ fn circuit_clashes(faults: Faults) -> List<Clash> {
 
   // Each half that's shared is in a clash.
   claim if faults.is_exact() {
-    every a: Id, b: Id, place: Place, half: Half {
-      if both_take(faults.tables, a, b, place, half) {
-        any clash in result { clash.is_on(place, half) }
+    every a: Id, b: Id, space: PanelSpace, half: Half {
+      if both_take(faults.tables, a, b, space, half) {
+        any clash in result { clash.is_on(space, half) }
       }
     }
   }
 
   // No half is in two clashes.
-  claim every place: Place, half: Half { result.count(clash => clash.is_on(place, half)) <= 1 }
+  claim every space: PanelSpace, half: Half { result.count(clash => clash.is_on(space, half)) <= 1 }
 
-  var places = Set<Place>()
+  var spaces = Set<PanelSpace>()
   for id in faults.clashing_circuits {
-    invariant every done: Id, place: Place, half: Half {
+    invariant every done: Id, space: PanelSpace, half: Half {
       if faults.clashing_circuits.has(done)
           and not _rest.has(done)
-          and takes(faults.tables, done, place, half) {
-        places.has(place)
+          and takes(faults.tables, done, space, half) {
+        spaces.has(space)
       }
     }
 
-    faults.tables.circuits[id].slot.add_places_to(edit places)
+    faults.tables.circuits[id].slot.add_spaces_to(edit spaces)
   }
 
   prove if faults.is_exact() {
-    every a: Id, b: Id, place: Place, half: Half {
-      if both_take(faults.tables, a, b, place, half) {
-        share_half(faults.tables, a, b) and places.has(place)
+    every a: Id, b: Id, space: PanelSpace, half: Half {
+      if both_take(faults.tables, a, b, space, half) {
+        share_half(faults.tables, a, b) and spaces.has(space)
       }
     }
   }
 
   var clashes = List<Clash>()
-  for place in places {
+  for space in spaces {
     invariant every clash in clashes { clash.is_true_of(faults.tables) }
-    invariant every a: Id, b: Id, done: Place, half: Half {
-      if both_take(faults.tables, a, b, done, half) and places.has(done) and not _rest.has(done) {
+    invariant every a: Id, b: Id, done: PanelSpace, half: Half {
+      if both_take(faults.tables, a, b, done, half) and spaces.has(done) and not _rest.has(done) {
         any clash in clashes { clash.is_on(done, half) }
       }
     }
 
-    invariant every p: Place, half: Half {
+    invariant every p: PanelSpace, half: Half {
       clashes.count(clash => clash.is_on(p, half))
-        <= if places.has(p) and not _rest.has(p) { 1 } else { 0 }
+        <= if spaces.has(p) and not _rest.has(p) { 1 } else { 0 }
     }
 
-    clashes.append(clashes_in(faults.tables, place))
+    clashes.append(clashes_in(faults.tables, space))
   }
 
   clashes.sorted_by(clash => (clash.ids[0][..], clash.pole.order()))
 }
 
-fn clashes_in(tables: Tables, place: Place) -> List<Clash> {
+fn clashes_in(tables: Tables, space: PanelSpace) -> List<Clash> {
   claim every clash in result { clash.is_true_of(tables) }
   claim every a: Id, b: Id, half: Half {
-    if both_take(tables, a, b, place, half) {
-      any clash in result { clash.is_on(place, half) }
+    if both_take(tables, a, b, space, half) {
+      any clash in result { clash.is_on(space, half) }
     }
   }
 
-  // Each half of this place is in one clash at most, and no other place is in any.
-  claim every p: Place, half: Half {
-    result.count(clash => clash.is_on(p, half)) <= if p == place { 1 } else { 0 }
+  // Each half of this space is in one clash at most, and no other space is in any.
+  claim every p: PanelSpace, half: Half {
+    result.count(clash => clash.is_on(p, half)) <= if p == space { 1 } else { 0 }
   }
 
-  Place { panel, space } = place
-  (on_a, on_b) = (in_order(tables.circuits_on(place, :a)), in_order(tables.circuits_on(place, :b)))
+  PanelSpace { panel, number } = space
+  (on_a, on_b) = (in_order(tables.circuits_on(space, :a)), in_order(tables.circuits_on(space, :b)))
   groups: List<Clash> = if on_a == on_b {
-    [Clash { panel, pole: Pole { space }, ids: on_a }]
+    [Clash { panel, pole: Pole { space: number }, ids: on_a }]
   } else {
     [
-      Clash { panel, pole: Pole { space, half: :a }, ids: on_a },
-      Clash { panel, pole: Pole { space, half: :b }, ids: on_b },
+      Clash { panel, pole: Pole { space: number, half: :a }, ids: on_a },
+      Clash { panel, pole: Pole { space: number, half: :b }, ids: on_b },
     ]
   }
 

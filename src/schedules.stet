@@ -5,7 +5,7 @@ import ./database { Database }
 import ./index { Id }
 import ./names
 import ./position { Half, Pole }
-import ./tables { Panel, Place, Tables, size_text }
+import ./tables { Panel, PanelSpace, Tables, size_text }
 
 // Returns every panel's schedule, in order of name.
 pub fn for_all_panels(database: Database) -> Text {
@@ -48,19 +48,19 @@ pub fn for_panel(database: Database, panel: Id) -> Text {
 // One of a circuit's poles, or else a space or a half that's free.
 data Entry { pole: Pole, circuit: Id? }
 
-spec fn is_free(tables: Tables, place: Place, half: Half) -> Bool {
-  tables.sizes.get(place.panel) is some(size)
-    and place.space <= size
-    and every id: Id { not takes(tables, id, place, half) }
+spec fn is_free(tables: Tables, space: PanelSpace, half: Half) -> Bool {
+  tables.sizes.get(space.panel) is some(size)
+    and space.number <= size
+    and every id: Id { not takes(tables, id, space, half) }
 }
 
 fn entries_of(tables: Tables, panel: Id) -> List<Entry> {
   // A half is shown as free exactly when it's within the panel's size and no circuit takes it.
-  claim every place: Place, half: Half {
-    if place.panel == panel {
+  claim every space: PanelSpace, half: Half {
+    if space.panel == panel {
       (any entry in result {
-        entry.circuit is none and covers(entry.pole, place.space, half)
-      }) == is_free(tables, place, half)
+        entry.circuit is none and covers(entry.pole, space.number, half)
+      }) == is_free(tables, space, half)
     }
   }
 
@@ -76,27 +76,27 @@ fn entries_of(tables: Tables, panel: Id) -> List<Entry> {
 
 // Returns each space that's free, and the free half of each that's half taken.
 fn free_poles(tables: Tables, panel: Id) -> List<Pole> {
-  claim every place: Place, half: Half {
-    if place.panel == panel {
-      (any pole in result { covers(pole, place.space, half) }) == is_free(tables, place, half)
+  claim every space: PanelSpace, half: Half {
+    if space.panel == panel {
+      (any pole in result { covers(pole, space.number, half) }) == is_free(tables, space, half)
     }
   }
 
   size = tables.sizes.get(panel) else return []
   var free = List<Pole>()
-  for space in 1..size + 1 {
-    invariant every done: Place, half: Half {
+  for number in 1..size + 1 {
+    invariant every done: PanelSpace, half: Half {
       if done.panel == panel {
-        (any pole in free { covers(pole, done.space, half) })
-          == (done.space < space and is_free(tables, done, half))
+        (any pole in free { covers(pole, done.number, half) })
+          == (done.number < number and is_free(tables, done, half))
       }
     }
 
-    place = Place { panel, space }
-    match (tables.circuits_on(place, :a).is_empty(), tables.circuits_on(place, :b).is_empty()) {
-      (true, true) => free.push(Pole { space })
-      (true, false) => free.push(Pole { space, half: :a })
-      (false, true) => free.push(Pole { space, half: :b })
+    space = PanelSpace { panel, number }
+    match (tables.circuits_on(space, :a).is_empty(), tables.circuits_on(space, :b).is_empty()) {
+      (true, true) => free.push(Pole { space: number })
+      (true, false) => free.push(Pole { space: number, half: :a })
+      (false, true) => free.push(Pole { space: number, half: :b })
       (false, false) => {}
     }
   }

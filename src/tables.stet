@@ -10,25 +10,27 @@ pub type PanelSize = Int where 1 <= it <= 999
 
 pub fn size_text(size: PanelSize) -> Text { size.with_noun("space", "spaces") }
 
-// A place for a breaker: one position in one panel.
+// All that one breaker takes up in one panel, which may be several spaces or just half of one.
 pub data Slot { panel: Id, position: Position }
 
 // One space in one panel.
-pub data Place { panel: Id, space: Space }
+pub data PanelSpace { panel: Id, number: Space }
 
-fn Slot.place_of(self, pole: Pole) -> Place { Place { panel: @panel, space: pole.space } }
+fn Slot.space_of(self, pole: Pole) -> PanelSpace {
+  PanelSpace { panel: @panel, number: pole.space }
+}
 
-pub fn Slot.add_places_to(self, edit places: Set<Place>) {
-  claim every p: Place {
-    places.has(p) == ((old places).has(p) or has_pole_in(self, p))
+pub fn Slot.add_spaces_to(self, edit spaces: Set<PanelSpace>) {
+  claim every p: PanelSpace {
+    spaces.has(p) == ((old spaces).has(p) or has_pole_in(self, p))
   }
 
   for at, pole in @position.poles {
-    invariant every p: Place {
-      places.has(p) == ((old places).has(p) or is_among_first(self, at, p))
+    invariant every p: PanelSpace {
+      spaces.has(p) == ((old spaces).has(p) or is_among_first(self, at, p))
     }
 
-    places.add(@place_of(pole))
+    spaces.add(@space_of(pole))
   }
 }
 
@@ -47,7 +49,7 @@ pub type Tables {
   pub readonly circuits: Map<Id, Circuit> = Map(),
   pub readonly outlets: Map<Id, Outlet> = Map(),
   pub readonly panels_by_name: Index<Text> = Index(),
-  pub readonly circuits_by_place: Index<Place> = Index(),
+  pub readonly circuits_by_space: Index<PanelSpace> = Index(),
   pub readonly circuits_by_panel: Index<Id> = Index(),
   pub readonly outlets_by_circuit: Index<Id> = Index(),
 }
@@ -58,9 +60,9 @@ pub type Tables {
   claim every key: Text, id: Id {
     @panels_by_name.has(key, id) == (@panels.has(id) and @panels[id].name_key == key)
   }
-  claim every place: Place, id: Id {
-    @circuits_by_place.has(place, id)
-      == (@circuits.has(id) and has_pole_in(@circuits[id].slot, place))
+  claim every space: PanelSpace, id: Id {
+    @circuits_by_space.has(space, id)
+      == (@circuits.has(id) and has_pole_in(@circuits[id].slot, space))
   }
   claim every panel: Id, id: Id {
     @circuits_by_panel.has(panel, id) == is_in(@circuits, id, panel)
@@ -69,14 +71,14 @@ pub type Tables {
     @outlets_by_circuit.has(circuit, id) == is_on(@outlets, id, circuit)
   }
 
-pub spec fn has_pole_in(slot: Slot, place: Place) -> Bool {
-  slot.panel == place.panel and any pole in slot.position.poles { pole.space == place.space }
+pub spec fn has_pole_in(slot: Slot, space: PanelSpace) -> Bool {
+  slot.panel == space.panel and any pole in slot.position.poles { pole.space == space.number }
 }
 
-// One of the slot's first few poles is in this place.
-spec fn is_among_first(slot: Slot, count: Int, place: Place) -> Bool {
-  slot.panel == place.panel
-    and any at in 0..count { slot.position.poles.get(at)?.space == place.space }
+// One of the slot's first few poles is in this space.
+spec fn is_among_first(slot: Slot, count: Int, space: PanelSpace) -> Bool {
+  slot.panel == space.panel
+    and any at in 0..count { slot.position.poles.get(at)?.space == space.number }
 }
 
 pub spec fn is_in(circuits: Map<Id, Circuit>, id: Id, panel: Id) -> Bool {
@@ -95,10 +97,10 @@ pub fn Tables.new() -> Tables {
 }
 
 // Returns the circuits that take one half of a space, alone or with the other half.
-pub fn Tables.circuits_on(self, place: Place, half: Half) -> Set<Id> {
-  claim every id: Id { result.has(id) == takes(self, id, place, half) }
+pub fn Tables.circuits_on(self, space: PanelSpace, half: Half) -> Set<Id> {
+  claim every id: Id { result.has(id) == takes(self, id, space, half) }
 
-  @circuits_by_place.ids(place).filter(id => @circuits[id].slot.position.takes(place.space, half))
+  @circuits_by_space.ids(space).filter(id => @circuits[id].slot.position.takes(space.number, half))
 }
 
 // Adds a panel, or replaces the one that has this id.
@@ -136,40 +138,40 @@ pub fn Tables.put_circuit(edit self, id: Id, take circuit: Circuit) {
   claim identical(@sizes, old @sizes)
 
   if @circuits.get(id) is some(was) {
-    remove_poles(edit @circuits_by_place, was.slot, id)
+    remove_poles(edit @circuits_by_space, was.slot, id)
     @circuits_by_panel.remove(was.slot.panel, id)
   }
 
-  add_poles(edit @circuits_by_place, circuit.slot, id)
+  add_poles(edit @circuits_by_space, circuit.slot, id)
   @circuits_by_panel.add(circuit.slot.panel, id)
   @circuits[id] = circuit
 }
 
-fn add_poles(edit index: Index<Place>, slot: Slot, id: Id) {
-  claim every p: Place, i: Id {
+fn add_poles(edit index: Index<PanelSpace>, slot: Slot, id: Id) {
+  claim every p: PanelSpace, i: Id {
     index.has(p, i) == ((old index).has(p, i) or (i == id and has_pole_in(slot, p)))
   }
 
   for at, pole in slot.position.poles {
-    invariant every p: Place, i: Id {
+    invariant every p: PanelSpace, i: Id {
       index.has(p, i) == ((old index).has(p, i) or (i == id and is_among_first(slot, at, p)))
     }
 
-    index.add(slot.place_of(pole), id)
+    index.add(slot.space_of(pole), id)
   }
 }
 
-fn remove_poles(edit index: Index<Place>, slot: Slot, id: Id) {
-  claim every p: Place, i: Id {
+fn remove_poles(edit index: Index<PanelSpace>, slot: Slot, id: Id) {
+  claim every p: PanelSpace, i: Id {
     index.has(p, i) == ((old index).has(p, i) and not (i == id and has_pole_in(slot, p)))
   }
 
   for at, pole in slot.position.poles {
-    invariant every p: Place, i: Id {
+    invariant every p: PanelSpace, i: Id {
       index.has(p, i) == ((old index).has(p, i) and not (i == id and is_among_first(slot, at, p)))
     }
 
-    index.remove(slot.place_of(pole), id)
+    index.remove(slot.space_of(pole), id)
   }
 }
 
@@ -212,7 +214,7 @@ pub fn Tables.delete_circuit(edit self, id: Id) {
   outlets = @outlets_by_circuit.ids(id)
   for outlet in outlets { @delete_outlet(outlet) }
   if @circuits.swap_remove(id) is some(was) {
-    remove_poles(edit @circuits_by_place, was.slot, id)
+    remove_poles(edit @circuits_by_space, was.slot, id)
     @circuits_by_panel.remove(was.slot.panel, id)
   }
 }
