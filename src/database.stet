@@ -19,7 +19,7 @@ pub fn Database.new() -> Database {
 }
 
 // How many steps `as_steps` gives. A panel's size counts, since it takes a step of its own.
-pub fn Database.record_count(self) -> Int {
+pub fn Database.step_count(self) -> Int {
   @tables.panels.size + @tables.sizes.size + @tables.circuits.size + @tables.outlets.size
 }
 
@@ -332,7 +332,7 @@ fn Draft.clashing_circuits(self) -> Set<Id> {
       if both_take(@tables, a, b, done, half) and not _rest.has(done) { found.has(a) }
     }
 
-    if not @tables.circuits_by_space.has_several(space) { continue }
+    if not @tables.circuits_by_space.is_key_shared(space) { continue }
     (on_a, on_b) = (@tables.circuits_on(space, :a), @tables.circuits_on(space, :b))
     if has_several(on_a) { found.add_all(on_a) }
     if has_several(on_b) { found.add_all(on_b) }

@@ -60,7 +60,8 @@ pub fn Index.ids_sharing(self, keys: Set<K>) -> Set<Id> {
   found
 }
 
-pub fn Index.has_several(self, key: K) -> Bool {
+// More than one id has this key.
+pub fn Index.is_key_shared(self, key: K) -> Bool {
   claim every id: Id {
     if @has(key, id) { result == @is_shared(key, id) }
   }

@@ -140,9 +140,9 @@ pub fn Store.commit(take self, steps: [Step]) -> Store {
   }
 
   next = database.transact(steps)
+  (steps_if_added, steps_if_rewritten) = (logged_steps + steps.size, next.step_count())
   should_rewrite =
-    is_mostly_history(logged_steps + steps.size, next.record_count()) or is_log_shared(folder, head)
-  step_count = if should_rewrite { next.record_count() } else { logged_steps + steps.size }
+    is_mostly_history(steps_if_added, steps_if_rewritten) or is_log_shared(folder, head)
   (written, new_bookmark) = if should_rewrite {
     (rewrite(folder, head, next.as_steps()), none)
   } else {
@@ -160,7 +160,7 @@ pub fn Store.commit(take self, steps: [Step]) -> Store {
   committed = Snapshot {
     head: new_head,
     database: next,
-    logged_steps: step_count,
+    logged_steps: if should_rewrite { steps_if_rewritten } else { steps_if_added },
     bookmark: new_bookmark,
   }
 
@@ -183,6 +183,6 @@ spec fn is_latest_database(database: Database, known: Snapshot) -> Bool {
 pub const spare_steps = 32
 
 // A rewrite at least halves the log, so its cost is spread over the steps that led to it.
-fn is_mostly_history(logged_steps: Int, records: Int) -> Bool {
-  logged_steps > 2 * records + spare_steps
+fn is_mostly_history(logged_steps: Int, needed_steps: Int) -> Bool {
+  logged_steps > 2 * needed_steps + spare_steps
 }
