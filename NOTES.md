@@ -27,8 +27,8 @@
 - A transaction that's refused over an id names only the first such step, and no other fault.
 - A `commit` with no steps is acknowledged, and takes a number like any other.
 - No word may have a control character in it.
-- A script's lines end with LF or CR LF. A line that has a CR within it, or isn't UTF-8, is an error,
-  even if that's only in a comment or a note.
+- A script's lines end with LF or CR LF. A line that has a CR within it, or isn't UTF-8, is an
+  error, even if that's only in a comment or a note.
 - No note begins after an escaped space, so `Lamp\ #2` is `Lamp #2`. Nor does one begin in a
   quotation that's left open, which a quote mark after the `#` can close.
 - Spaces of any Unicode kind aren't text, so a note of only those is refused where `#` alone is.
